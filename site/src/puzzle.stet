@@ -1,0 +1,56 @@
+// A gap, a scene and the cards that are still on offer, and what saying a card does to them.
+import ./statement { Feet, Remark, Scene, Statement }
+
+// The length that's marked on a card, in feet.
+pub type Mark = Int where it >= 1
+
+// A shout scares one crow away, but only after it has been judged.
+pub data Card { statement: Statement, mark: Mark, is_shout: Bool = false }
+
+pub data Puzzle { span: Feet, scene: Scene, cards: List<Card> }
+
+pub fn Puzzle.is_spanned(self) -> Bool { @scene.nose == @span }
+
+// Once the nose fits, he crosses, and says no more.
+pub fn Puzzle.can_say(self, index: Int) -> Bool { 0 <= index < @cards.size and not @is_spanned() }
+
+// The puzzle that's left when he has said the card at `index`.
+pub fn Puzzle.after(self, index: Int) -> Puzzle {
+  require @can_say(index)
+  spec card = @cards[index]
+  spec is_true = card.statement.is_true_in(@scene)
+
+  // The verdict comes from the scene as it was before he spoke.
+  claim result.scene.previous == Remark { statement: card.statement, was_true: is_true }
+
+  // A lie adds its mark. A truth takes its mark away, or the whole nose if that's less.
+  claim if not is_true { result.scene.nose == @scene.nose + card.mark }
+  claim if is_true {
+    result.scene.nose == @scene.nose - min(card.mark, @scene.nose)
+  }
+
+  // The nose gives him away: it grows at every lie, and never at a truth.
+  claim (result.scene.nose > @scene.nose) == not is_true
+
+  // What the player has counted stays put, except that a shout costs one crow.
+  claim result.span == @span and result.scene.trees == @scene.trees
+  claim result.scene.sheep == @scene.sheep and result.scene.clouds == @scene.clouds
+  claim result.scene.crows == if card.is_shout { max(@scene.crows - 1, 0) } else { @scene.crows }
+
+  // That card is used up, and no other.
+  claim result.cards == @cards[..index] + @cards[index + 1..]
+
+  var cards = copy @cards
+  said = cards.remove(index)
+  Puzzle { span: @span, scene: scene_after(said, @scene), cards }
+}
+
+fn scene_after(card: Card, before: Scene) -> Scene {
+  was_true = card.statement.is_true_in(before)
+  Scene {
+    ..before,
+    nose: if was_true { max(before.nose - card.mark, 0) } else { before.nose + card.mark },
+    crows: if card.is_shout and before.crows > 0 { before.crows - 1 } else { before.crows },
+    previous: Remark { statement: card.statement, was_true },
+  }
+}
