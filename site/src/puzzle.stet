@@ -1,13 +1,16 @@
 // A gap, a scene and the cards that are still on offer, and what saying a card does to them.
 import ./statement { Feet, Remark, Scene, Statement }
 
-// The length that's marked on a card, in feet.
-pub type Mark = Int where it >= 1
+// The length that's marked on a card, in feet, is a single digit.
+const longest_mark = 9
+pub type Mark = Int where 1 <= it <= longest_mark
 
 // A shout scares one crow away, but only after it has been judged.
 pub data Card { statement: Statement, mark: Mark, is_shout: Bool = false }
 
+// The nose can't overflow, even if every card turns out to be a lie.
 pub data Puzzle { span: Feet, scene: Scene, cards: List<Card> }
+  where scene.nose <= Int.max_value() - longest_mark * cards.size
 
 pub fn Puzzle.is_spanned(self) -> Bool { @scene.nose == @span }
 

@@ -1,0 +1,12 @@
+import ./puzzle { Card }
+import ./statement { Scene }
+
+fn fewest_for(span: Int) -> Int? {
+  cards = [2, 4].map(mark => Card { statement: :exactly(1, :crow), mark })
+  Ravine.from(Puzzle { span, scene: Scene { nose: 1 }, cards })?.fewest
+}
+
+test "a ravine can be made only of a gap that the cards span" {
+  expect [3, 5, 7].map(fewest_for) == [1, 1, 2]
+  expect fewest_for(each(0, 1, 2, 4, 6, 8)) is none
+}
