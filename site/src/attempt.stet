@@ -1,0 +1,52 @@
+// One try at a ravine: what has been said so far, and where that leaves him.
+import ./puzzle { Card, Puzzle }
+import ./ravine { Ravine }
+
+// A card that was said, with the puzzle as it stood just before.
+pub data Turn { before: Puzzle, index: Int } where before.can_say(index)
+
+pub fn Turn.card(self) -> Card { @before.cards[@index] }
+
+pub fn Turn.after(self) -> Puzzle { @before.after(@index) }
+
+pub fn Turn.was_true(self) -> Bool { @card().statement.is_true_in(@before.scene) }
+
+pub type Attempt {
+  pub readonly ravine: Ravine,
+  pub readonly turns: List<Turn>,
+  pub readonly now: Puzzle,
+}
+  // The turns make an unbroken chain from the ravine to the present.
+  claim if @turns.first() is some(first) { first.before == @ravine.puzzle }
+  claim every i in 1..@turns.size { @turns[i].before == @turns[i - 1].after() }
+  claim @now == if @turns.last() is some(last) { last.after() } else { @ravine.puzzle }
+
+pub fn Attempt.new(ravine: Ravine) -> Attempt { Attempt { ravine, turns: [], now: ravine.puzzle } }
+
+pub fn Attempt.say(edit self, index: Int) {
+  require @now.can_say(index)
+
+  // What he says now changes nothing about what he said before.
+  claim @turns == old @turns + [Turn { before: old @now, index }]
+  claim @ravine == old @ravine
+
+  turn = Turn { before: @now, index }
+  @now = turn.after()
+  @turns.push(turn)
+}
+
+// Unsays the last card, if there is one.
+pub fn Attempt.take_back(edit self) {
+  claim @turns == (old @turns)[..max((old @turns).size - 1, 0)]
+  claim @ravine == old @ravine
+
+  turn = @turns.pop() else return
+  @now = turn.before
+}
+
+pub fn Attempt.start_over(edit self) {
+  claim @now == @ravine.puzzle and @ravine == old @ravine
+
+  @turns.clear()
+  @now = @ravine.puzzle
+}
