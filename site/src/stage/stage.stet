@@ -1,0 +1,39 @@
+// The toy theater's stage, which shows an attempt as it stands.
+import ../attempt { Attempt }
+import ../level { Sky }
+import ../statement { Kind, Scene }
+import ../wording
+import ./landscape { Backdrop, Banks, Bell, Curtains, Ruler }
+import ./layout
+import ./nose { Nose }
+import ./puppet { Puppet }
+import ./things { Clouds, Crows, Flock, Trees }
+
+pub view Stage(attempt: Attempt, sky: Sky) {
+  live scene = attempt.now.scene
+  live span = attempt.now.span
+
+  <svg
+    class="stage sky-{sky.name}"
+    viewBox="0 0 {layout.width} {layout.height}"
+    role="img"
+    aria-label={description(@scene)}
+  >
+    <Backdrop/>
+    <Clouds count={@scene.clouds}/>
+    <Banks span={@span}/>
+    <Trees count={@scene.trees}/>
+    <Ruler span={@span}/>
+    <Bell span={@span} is_ringing={attempt.now.is_spanned()}/>
+    <Crows at_first={attempt.ravine.puzzle.scene.crows} count={@scene.crows}/>
+    <Nose length={@scene.nose} span={@span}/>
+    <Puppet/>
+    <Flock count={@scene.sheep}/>
+    <Curtains/>
+  </svg>
+}
+
+// This gives someone who can't see the picture all that they need to count.
+fn description(scene: Scene) -> Text {
+  "A puppet at a ravine, with {Kind.all.map(kind => wording.counted(kind, scene)).join(", ")}."
+}
