@@ -18,11 +18,28 @@
   --truth: #1f6a8c;
 }
 
-body {
-  min-height: 100dvh;
-  background: radial-gradient(ellipse at 50% 30%, #43222b, var(--house) 75%) fixed var(--house);
-  color: var(--paper);
+body { background: var(--house); }
+
+button { touch-action: manipulation; }
+
+/* The one button that moves the play along. */
+button.brass {
+  min-width: 210px;
+  height: 52px;
+  border: 0;
+  border-radius: 26px;
+  background: linear-gradient(#f8d679, #dfa233);
+  box-shadow: 0 4px 0 #8a5d17;
+  color: var(--ink);
+  font-size: 1.4rem;
+  font-weight: bold;
 }
+
+button.brass:hover:enabled { filter: brightness(1.08); }
+button.brass:active:enabled { translate: 0 3px; box-shadow: 0 1px 0 #8a5d17; }
+
+/* How far the line of cards has been wound. It needs a type before it can have a transition. */
+@property --steps { syntax: "<number>"; inherits: true; initial-value: 0; }
 
 @media (prefers-reduced-motion: reduce) {
   *, ::before, ::after {

@@ -1,7 +1,12 @@
 // Statements in English, and the evidence that settles them.
+import ./puzzle { Card }
 import ./statement { Kind, Scene, Statement }
 
 pub fn feet(length: Int) -> Text { length.with_noun("foot", "feet") }
+
+pub fn sentence(card: Card) -> Text {
+  words(card.statement) + if card.is_shout { "!" } else { "." }
+}
 
 // The statement as a sentence, without its closing punctuation.
 pub fn words(statement: Statement) -> Text {

@@ -1,0 +1,49 @@
+/* The stage takes whatever height the header and the cards leave, and keeps its shape. */
+.theater {
+  --stage-width: clamp(560px, (100dvh - 310px) * 1000 / 540, 1240px);
+  --wing-width: 300px;
+  padding: 0 16px 12px;
+  min-height: 100dvh;
+  outline: none;
+  background: radial-gradient(ellipse at 50% 45%, #4a252f, var(--house) 72%);
+  color: var(--paper);
+}
+
+header {
+  display: flex;
+  align-items: center;
+  gap: 4px;
+  max-width: calc(var(--stage-width) + var(--wing-width) + 16px);
+  height: 58px;
+  margin: auto;
+}
+
+h1 { margin: 0 auto 0 0; color: var(--gold); font-size: min(1.75rem, 6vw); font-style: italic; }
+
+main {
+  display: grid;
+  grid-template:
+    ". stage . wing ."
+    "pit pit pit pit pit"
+    / 1fr minmax(0, var(--stage-width)) 16px var(--wing-width) 1fr;
+  row-gap: 8px;
+}
+
+.proscenium {
+  grid-area: stage;
+  position: relative;
+  container-type: inline-size;
+  overflow: clip;
+  border: 4px solid #b98a35;
+  border-radius: 12px;
+  box-shadow: 0 10px 40px #0009;
+}
+
+.pit { grid-area: pit; }
+
+@media (max-width: 899px) {
+  .theater { max-width: 720px; margin: auto; padding-inline: 8px; }
+  header { height: 48px; }
+  main { grid-template: "stage" "pit" "wing" / minmax(0, 1fr); }
+  .proscenium { border-width: 2px; }
+}

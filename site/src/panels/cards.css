@@ -1,0 +1,119 @@
+.cards { display: grid; gap: 8px; }
+
+.line {
+  --pitch: min(14vw, 184px);
+  position: relative;
+  display: grid;
+  place-items: center;
+  height: 156px;
+  overflow: clip;
+  background:
+    linear-gradient(90deg, transparent, #b9976b 8% 92%, transparent) 0 14px / 100% 2px no-repeat,
+    radial-gradient(170px 78px, #ffd98a66, transparent);
+  transition: --steps 0.55s ease-in-out;
+}
+
+.line p { color: var(--faded); font-style: italic; }
+
+/* --along runs from 0 to --size, and a card fades out at one end as it comes round to the other. */
+.offer {
+  --along: mod(var(--index) - var(--steps) + var(--passed) + 0.5, var(--size));
+  --offset: calc((var(--along) - var(--passed) - 0.5) * var(--pitch));
+  position: absolute;
+  top: 20px;
+  display: grid;
+  grid-template-rows: 1fr auto;
+  place-items: center;
+  gap: 0;
+  width: calc(var(--pitch) - 18px);
+  height: 118px;
+  padding: 10px 8px;
+  border-radius: 6px;
+  background: #d5c3a1;
+  box-shadow: 0 3px 8px #0007;
+  color: var(--ink);
+  line-height: 1.15;
+  text-align: center;
+  white-space: normal;
+  text-wrap: balance;
+  translate: var(--offset) 0;
+  opacity: calc(2 * min(var(--along), var(--size) - var(--along)));
+  transform-origin: top;
+  transition: scale 0.3s, background-color 0.3s, box-shadow 0.3s;
+  animation: swing 0.7s ease-out;
+}
+
+/* This is the clothes peg. */
+.offer::before {
+  content: "";
+  position: absolute;
+  top: -13px;
+  width: 9px;
+  height: 22px;
+  border-radius: 3px;
+  background: linear-gradient(90deg, #c98d55 42%, #6d4526 0 58%, #c98d55 0);
+}
+
+.offer[aria-current] { background: #fff9e8; box-shadow: 0 0 0 3px var(--gold); scale: 1.07; }
+.offer.shout { background: #38324d; color: var(--paper); font-style: italic; }
+.offer.shout[aria-current] { background: #494069; }
+
+.mark {
+  display: flex;
+  align-items: center;
+  gap: 5px;
+  padding: 2px 12px;
+  border-radius: 1em;
+  background: var(--ink);
+  color: var(--paper);
+  font-size: 1.15rem;
+  font-style: normal;
+  font-weight: bold;
+  white-space: nowrap;
+}
+
+.shout .mark { background: var(--paper); color: var(--ink); }
+
+.fuse {
+  position: absolute;
+  inset: auto 5px 3px;
+  height: 3px;
+  border-radius: 2px;
+  background: #d2914c;
+  transform-origin: left;
+  animation: burn linear forwards;
+}
+
+.controls { display: grid; grid-template-columns: 1fr auto 1fr; align-items: center; gap: 10px 28px; }
+.winding { display: flex; justify-content: end; gap: 6px; }
+.stop { min-width: 5.2em; }
+
+@keyframes burn { to { scale: 0 1; } }
+@keyframes swing { 0% { rotate: 4deg; } 40% { rotate: -2.5deg; } 75% { rotate: 1deg; } }
+
+/* On a narrow screen the line runs upward, so that every card can still be read at once. */
+@media (max-width: 899px) {
+  .line { --pitch: 40px; height: calc(var(--rows) * var(--pitch)); background: none; }
+
+  .offer {
+    top: calc(50% - 17px + (var(--passed) - (var(--size) - 1) / 2) * var(--pitch));
+    grid-template: 1fr / 1fr auto;
+    justify-items: start;
+    width: min(100% - 8px, 30rem);
+    height: 34px;
+    min-height: 0;
+    padding: 0 6px 0 10px;
+    font-size: min(1rem, 4vw);
+    line-height: 1;
+    text-align: start;
+    translate: 0 var(--offset);
+    animation: none;
+  }
+
+  .offer::before { content: none; }
+  .offer[aria-current] { scale: 1; }
+  .mark { padding: 3px 8px; font-size: 1rem; }
+  .fuse { bottom: 1px; }
+  .controls { grid-template-columns: auto auto; justify-content: space-between; column-gap: 6px; }
+  .say { grid-area: 1 / 1 / 2 / 3; }
+}

@@ -1,0 +1,68 @@
+// The line of cards, and the buttons that work it.
+import icons { Icon }
+import ../game
+import ../line
+import ../puzzle { Card }
+import ../wording
+
+pub view Cards() {
+  <section class="cards" aria-label="Statements">
+    // The style sheet works out where each card hangs, so that it can glide there. The key stops
+    // the line from spinning when a card leaves it.
+    <div
+      class="line"
+      key={game.cards.size}
+      style.--steps={game.steps}
+      style.--size={game.cards.size}
+      style.--passed={line.passed(game.cards.size)}
+    >
+      for index, card in game.cards key index { <HangingCard card={card} index={index}/> }
+      if game.cards.is_empty() { <p>"He has nothing left to say."</p> }
+    </div>
+    <Controls/>
+  </section>
+}
+
+view HangingCard(card: Card, index: Int) {
+  live is_current = game.current == index
+
+  <button
+    class="plain offer"
+    class.shout={card.is_shout}
+    style.--index={index}
+    aria-current={if @is_current { "true" }}
+    tabindex="-1"
+    on.click={if @is_current { game.speak() } else { game.bring_to_spotlight(index) }}
+  >
+    <span class="words">{wording.sentence(card)}</span>
+    <span class="mark">
+      if card.is_shout { <Icon name={icons.megaphone} aria-label="Shouted"/> } " {card.mark} ft"
+    </span>
+    if @is_current and game.is_rolling {
+      <span class="fuse" style.animation-duration="{game.time_in_spotlight.ms()}ms"></span>
+    }
+  </button>
+}
+
+view Controls() {
+  <div class="controls">
+    <div class="winding">
+      <button class="icon" aria-label="Previous card" on.click={game.wind(-1)}>
+        <Icon name={icons.chevron_left}/>
+      </button>
+      <button class="stop" on.click={game.stop_or_roll()}>
+        if game.is_stopped {
+          <Icon name={icons.play}/> "Roll"
+        } else {
+          <Icon name={icons.pause}/> "Stop"
+        }
+      </button>
+      <button class="icon" aria-label="Next card" on.click={game.wind(1)}>
+        <Icon name={icons.chevron_right}/>
+      </button>
+    </div>
+    <button class="brass say" disabled={game.current is none} on.click={game.speak()}>
+      "Say it"
+    </button>
+  </div>
+}
