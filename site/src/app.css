@@ -1,6 +1,6 @@
 /* The stage takes whatever height the header and the cards leave, and keeps its shape. */
 .theater {
-  --stage-width: clamp(560px, (100dvh - 310px) * 1000 / 540, 1240px);
+  --stage-width: clamp(640px, (100dvh - 310px) * 1000 / 540, 1240px);
   --wing-width: 300px;
   padding: 0 16px 12px;
   min-height: 100dvh;
@@ -39,11 +39,24 @@ main {
   box-shadow: 0 10px 40px #0009;
 }
 
+/* The wings are as tall as the stage, however much has been said. */
+.wings {
+  grid-area: wing;
+  display: flex;
+  flex-direction: column;
+  contain: size;
+  overflow: clip;
+  border-radius: 12px;
+  background: var(--panel);
+  box-shadow: 0 0 0 1px #e9b64c33;
+}
+
 .pit { grid-area: pit; }
 
 @media (max-width: 899px) {
   .theater { max-width: 720px; margin: auto; padding-inline: 8px; }
   header { height: 48px; }
-  main { grid-template: "stage" "pit" "wing" / minmax(0, 1fr); }
+  main { grid-template: "title" "stage" "measures" "pit" / minmax(0, 1fr); }
+  .wings { display: contents; }
   .proscenium { border-width: 2px; }
 }

@@ -43,3 +43,13 @@ pub action speak() {
   @steps = index
   await sleep(time_to_speak)
 }
+
+pub fn take_back() {
+  @steps = @attempt.turns.last()?.index else return
+  @attempt.take_back()
+}
+
+pub fn start_over() {
+  @attempt.start_over()
+  @steps = 0
+}

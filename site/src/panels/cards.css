@@ -85,7 +85,8 @@
 }
 
 .controls { display: grid; grid-template-columns: 1fr auto 1fr; align-items: center; gap: 10px 28px; }
-.winding { display: flex; justify-content: end; gap: 6px; }
+.winding, .undoing { display: flex; gap: 6px; }
+.winding { justify-content: end; }
 .stop { min-width: 5.2em; }
 
 @keyframes burn { to { scale: 0 1; } }

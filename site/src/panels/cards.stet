@@ -64,5 +64,17 @@ view Controls() {
     <button class="brass say" disabled={game.current is none} on.click={game.speak()}>
       "Say it"
     </button>
+    <div class="undoing">
+      <button disabled={game.attempt.turns.is_empty()} on.click={game.take_back()}>
+        <Icon name={icons.undo_2}/>"Take back"
+      </button>
+      <button
+        aria-label="Start over"
+        disabled={game.attempt.turns.is_empty()}
+        on.click={game.start_over()}
+      >
+        <Icon name={icons.rotate_ccw}/><span class="wide-only">"Start over"</span>
+      </button>
+    </div>
   </div>
 }

@@ -1,0 +1,66 @@
+/* The bubble stays between the crows and the nose, and clear of the trees. */
+.bubble {
+  position: absolute;
+  bottom: 57%;
+  left: 26.5%;
+  display: flex;
+  align-items: center;
+  gap: 0.6em;
+  max-width: 50%;
+  margin: 0;
+  padding: 0.9cqw 1.5cqw;
+  border-radius: 0.8em;
+  background: #fff;
+  color: var(--ink);
+  font-size: max(2.1cqw, 11px);
+  line-height: 1;
+  filter: drop-shadow(0 2px 2px #0004);
+  transform-origin: 0 130%;
+  animation: pop 0.3s cubic-bezier(0.3, 1.4, 0.6, 1);
+}
+
+.bubble::after {
+  content: "";
+  position: absolute;
+  top: calc(100% - 0.3em);
+  left: -0.2em;
+  width: 2.2em;
+  height: 1.1em;
+  background: inherit;
+  clip-path: polygon(35% 0, 100% 0, 0 100%);
+}
+
+.bubble.shout { background: #38324d; color: var(--paper); font-style: italic; }
+
+.verdict {
+  padding: 0.25em 0.5em;
+  border-radius: 0.3em;
+  background: var(--lie);
+  color: #fff;
+  font-style: normal;
+  line-height: 1;
+  white-space: nowrap;
+}
+
+.verdict.true { background: var(--truth); }
+
+.script { flex: 1; min-height: 0; padding: 0 14px; overflow-y: auto; scrollbar-width: thin; outline-offset: -2px; }
+.script p { margin: 12px 0; color: var(--faded); font-style: italic; text-align: center; }
+ol { margin: 0; padding: 0; list-style: none; }
+
+li {
+  display: grid;
+  grid-template-columns: 1fr auto;
+  align-items: start;
+  gap: 2px 8px;
+  margin: 0;
+  padding: 7px 0;
+  font-size: 0.95rem;
+  line-height: 1.2;
+}
+
+li + li { border-top: 1px solid #fff1; }
+li > :nth-child(even) { justify-self: end; }
+small { color: var(--faded); font-size: 0.85rem; }
+
+@keyframes pop { from { scale: 0.3; opacity: 0; } }
