@@ -1,5 +1,6 @@
 import ./game
 import ./panels/cards { Cards }
+import ./panels/curtain_call { CurtainCall }
 import ./panels/placard { Placard }
 import ./panels/script { Script, SpeechBubble }
 import ./stage/stage { Stage }
@@ -7,16 +8,18 @@ import ./stage/stage { Stage }
 view Page() {
   <div class="theater dark">
     <header><h1>"A Nose for Bridges"</h1></header>
-    <main style.--rows={game.level.ravine.puzzle.cards.size}>
+    <main key={game.number} style.--rows={game.level.ravine.puzzle.cards.size}>
       <div class="proscenium">
         <Stage attempt={game.attempt} sky={game.level.sky}/>
         <SpeechBubble turns={game.attempt.turns}/>
       </div>
       <div class="wings">
-        <Placard level={game.level} now={game.attempt.now}/>
+        <Placard number={game.number} level={game.level} now={game.attempt.now}/>
         <Script turns={game.attempt.turns}/>
       </div>
-      <div class="pit"><Cards/></div>
+      <div class="pit">
+        if game.is_across { <CurtainCall/> } else { <Cards/> }
+      </div>
     </main>
   </div>
 }

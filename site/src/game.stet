@@ -1,12 +1,16 @@
 // The state of the ravine that's being played.
+import router
 import ./attempt { Attempt }
 import ./line
 import ./story
 
 pub const time_in_spotlight = 3500ms
-const time_to_speak = 500ms
+const time_to_breathe = 500ms
 
-pub var level = story.levels[0]
+live addressed = number_in_address() else 1
+
+pub var number = @addressed
+pub var level = story.levels[@number - 1]
 pub var attempt = Attempt(@level.ravine)
 pub var steps = 0
 pub var is_stopped = false
@@ -15,6 +19,38 @@ pub live cards = @attempt.now.cards
 pub live current = line.current(@steps, @cards.size)
 pub live is_across = @attempt.now.is_spanned()
 pub live is_rolling = not @is_stopped and not @is_across and @cards.size > 1
+
+fn number_in_address() -> Int? {
+  asked = try (try router.query("ravine")).to_int()
+  if 1 <= asked <= story.levels.size { asked } else { none }
+}
+
+task follow_address {
+  restart on @addressed
+
+  if @number == @addressed { return }
+  @number = @addressed
+  @level = story.levels[@number - 1]
+  begin()
+}
+
+pub fn begin() {
+  @attempt = Attempt(@level.ravine)
+  @steps = 0
+}
+
+pub fn go_on() {
+  if draw_breath.running { return }
+  router.push("?ravine={@number + 1}")
+  draw_breath()
+}
+
+// The main button does nothing while this runs, so a double click counts as one press.
+action draw_breath() {
+  restart if running
+
+  await sleep(time_to_breathe)
+}
 
 // A card gets its full time in the spotlight, however it came to be there.
 task roll_line {
@@ -31,17 +67,14 @@ pub fn wind(distance: Int) { @steps += distance }
 
 pub fn bring_to_spotlight(index: Int) { wind(line.steps_to(index, @steps, @cards.size)) }
 
-// He finishes one sentence before he starts another, so a double click says only one card.
-pub action speak() {
-  skip if running
-
+pub fn speak() {
   index = @current else return
-  if @is_across { return }
+  if @is_across or draw_breath.running { return }
   @attempt.say(index)
 
   // The card that was next now has this index.
   @steps = index
-  await sleep(time_to_speak)
+  draw_breath()
 }
 
 pub fn take_back() {

@@ -1,5 +1,10 @@
 // Helpers for the page tests.
 import test_tabs { BrowserTab, css, wait }
+import ./puzzle { Puzzle }
+import ./solver
+import ./wording
+
+pub fn ravine_name(tab: BrowserTab) -> Text { tab.texts(css(".wings h2")).join("|") }
 
 pub fn in_spotlight(tab: BrowserTab) -> Text {
   tab.texts(css(".offer[aria-current] .words")).join("|")
@@ -17,6 +22,15 @@ pub fn say(tab: BrowserTab, sentence: Str) {
   expect in_spotlight(tab) == sentence
   tab.click("Say it")
   wait(600ms)
+}
+
+// Says the fewest cards that span the gap.
+pub fn cross(tab: BrowserTab, puzzle: Puzzle) {
+  var now = puzzle
+  for index in solver.shortest_route(puzzle) else panic("there's no way across") {
+    say(tab, wording.sentence(now.cards[index]))
+    now = now.after(index)
+  }
 }
 
 // These are the first ravine's cards, in order. Its gap is 6 feet.

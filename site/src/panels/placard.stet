@@ -2,12 +2,12 @@
 import ../level { Level }
 import ../puzzle { Puzzle }
 
-pub view Placard(level: Level, now: Puzzle) {
+pub view Placard(number: Int, level: Level, now: Puzzle) {
   live excess = now.scene.nose - now.span
 
   <hgroup>
     <p>{level.heading}</p>
-    <h2>{level.name}</h2>
+    <h2>"{number}. {level.name}"</h2>
   </hgroup>
   <dl class="measures">
     <div><dt>"Gap"</dt><dd>"{now.span} ft"</dd></div>

@@ -30,6 +30,7 @@
   clip-path: polygon(35% 0, 100% 0, 0 100%);
 }
 
+.bubble.parting { animation: pop 0.3s, pop 0.3s 1.6s reverse forwards; }
 .bubble.shout { background: #38324d; color: var(--paper); font-style: italic; }
 
 .verdict {

@@ -5,7 +5,12 @@ import ../wording
 pub view SpeechBubble(turns: [Turn]) {
   <div role="status">
     if turns.last() is some(turn) {
-      <p class="bubble" class.shout={turn.card().is_shout} key={turns.size}>
+      <p
+        class="bubble"
+        class.parting={turn.after().is_spanned()}
+        class.shout={turn.card().is_shout}
+        key={turns.size}
+      >
         <span>"{wording.sentence(turn.card())} "</span>
         <Verdict turn={turn}/>
       </p>

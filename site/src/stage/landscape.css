@@ -24,6 +24,10 @@
 }
 
 .ringing { animation: ring 0.3s 0.45s 4 ease-in-out; }
+.confetti { animation: flutter 2.6s ease-in; }
+.drape { translate: 510px 0; animation: part 0.8s ease-in; }
 
+@keyframes part { from { translate: 0 0; } }
+@keyframes flutter { to { transform: translate(50px, 580px) rotate(700deg) scaleY(-1); } }
 @keyframes flow { to { translate: 60px 0; } }
 @keyframes ring { 50% { rotate: -28deg; } }

@@ -88,7 +88,35 @@ pub view Bell(span: Feet, is_ringing: Bool) {
   </g>
 }
 
+pub view Confetti() {
+  for i in 0..60 {
+    <g transform="translate({i * 163 % layout.width} -20)">
+      <rect
+        class="confetti"
+        width="12"
+        height="7"
+        fill="hsl({i * 47} 85% 66%)"
+        style.animation-delay="{2600 + i * i * 71 % 1400}ms"
+      />
+    </g>
+  }
+}
+
+// The two drapes part at the start of each ravine, and the rest stay as a frame.
 pub view Curtains() {
+  for side in [-1, 1] {
+    <g transform="translate({layout.width / 2} 0) scale({side} 1)">
+      <g class="drape">
+        <rect width="500" height={layout.height} fill="#921e29"/>
+        <path
+          d="M0 270h500"
+          stroke="#791822"
+          stroke-width={layout.height}
+          stroke-dasharray="12 38"
+        />
+      </g>
+    </g>
+  }
   <Curtain/>
   <g transform="translate({layout.width} 0) scale(-1 1)"><Curtain/></g>
   <path

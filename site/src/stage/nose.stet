@@ -12,7 +12,7 @@ pub view Nose(length: Feet, span: Feet) {
   live foot = layout.foot(span)
   live tip = min(length * @foot, reach)
 
-  <g transform="translate({near_edge} {nose_level})">
+  <g class.fits={length == span} transform="translate({near_edge} {nose_level})">
     <line class="aim" x2={layout.gap(span)}/>
     <g class="tag" class.too-long={length > span} style.translate="{min(@tip, tag_reach)}px 0">
       if @tip <= tag_reach { <line y2={layout.ground - nose_level + 7}/> }
@@ -21,7 +21,7 @@ pub view Nose(length: Feet, span: Feet) {
     </g>
     <clipPath id="beyond-face"><rect x="-2" y="-40" width={reach} height="80"/></clipPath>
     // The nose is one long pole that slides out of the face, so that its growth can be animated.
-    <g clip-path="url(#beyond-face)">
+    <g class="nose" clip-path="url(#beyond-face)">
       <g class="pole" style.translate="{@tip}px 0"><Pole foot={@foot}/></g>
     </g>
   </g>

@@ -1,11 +1,21 @@
 // The puppet, who stands with his face over the near edge. His nose is drawn separately.
+import ../puzzle { Puzzle }
 import ./layout
 
 const head_radius = 31
 
-pub view Puppet() {
+pub view Puppet(puzzle: Puzzle) {
+  live has_lied = puzzle.scene.previous is some(remark) and not remark.was_true
+
   <g transform="translate({layout.near_edge - head_radius} {layout.ground})">
-    <g class="puppet">
+    // A new key at each remark restarts the animations that go with speaking.
+    <g
+      class="puppet"
+      key={puzzle.cards.size}
+      class.guilty={@has_lied}
+      class.crossing={puzzle.is_spanned()}
+      style.--walk="{layout.gap(puzzle.span) + 110}px"
+    >
       <path class="strings" d="M-6-170V-400M-36-52L-24-400M26-56L14-400"/>
       <g transform="translate(-7 -44)"><g class="leg back"><Leg/></g></g>
       <g transform="translate(7 -44)"><g class="leg"><Leg/></g></g>
@@ -32,6 +42,7 @@ view Body() {
 }
 
 view Head() {
+  <rect class="wood stub" x="24" y="-7" width="24" height="14" rx="7"/>
   <circle class="wood" r={head_radius}/>
   <path d="M-29 10q-10-26 10-36l22-2q-4 12-17 13 2 14-7 17z" fill="#54341f"/>
   <circle class="wood" cx="-19" cy="5" r="6"/>

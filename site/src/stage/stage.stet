@@ -3,7 +3,7 @@ import ../attempt { Attempt }
 import ../level { Sky }
 import ../statement { Kind, Scene }
 import ../wording
-import ./landscape { Backdrop, Banks, Bell, Curtains, Ruler }
+import ./landscape { Backdrop, Banks, Bell, Confetti, Curtains, Ruler }
 import ./layout
 import ./nose { Nose }
 import ./puppet { Puppet }
@@ -27,8 +27,9 @@ pub view Stage(attempt: Attempt, sky: Sky) {
     <Bell span={@span} is_ringing={attempt.now.is_spanned()}/>
     <Crows at_first={attempt.ravine.puzzle.scene.crows} count={@scene.crows}/>
     <Nose length={@scene.nose} span={@span}/>
-    <Puppet/>
+    <Puppet puzzle={attempt.now}/>
     <Flock count={@scene.sheep}/>
+    if attempt.now.is_spanned() { <Confetti/> }
     <Curtains/>
   </svg>
 }

@@ -1,0 +1,79 @@
+import test_tabs { BrowserTab, css, open_tab, wait }
+import ./playing { cross, lie_for_2, lie_for_3, nose, ravine_name, say }
+
+with test_tabs
+
+fn measures(tab: BrowserTab) -> Text { tab.texts(css(".measures div")).join(", ") }
+
+test "an exact nose takes him across, and on to the next ravine" {
+  tab = open_tab("/")
+  say(tab, lie_for_3)
+  expect tab.count(css(".puppet.crossing")) == 0
+  say(tab, lie_for_2)
+  expect measures(tab) == "Gap 6 ft, Nose 6 ft, Fit Exact"
+  expect tab.is_visible("Across, on 2 lies and 0 truths!")
+    and tab.count(css(".puppet.crossing")) == 1
+  tab.click("Next ravine")
+  expect ravine_name(tab) == "2. Honest Hollow" and tab.address() == "/?ravine=2"
+  expect measures(tab) == "Gap 5 ft, Nose 1 ft, Short by 4 ft"
+  tab.back()
+  expect ravine_name(tab) == "1. Fibber’s Ditch" and nose(tab) == "1 ft"
+}
+
+test "a nose that's too long is no bridge until a truth trims it" {
+  tab = open_tab("/?ravine=2")
+  say(tab, "There are more clouds than sheep.")
+  expect measures(tab) == "Gap 5 ft, Nose 7 ft, Over by 2 ft" and not tab.is_visible("Next ravine")
+  say(tab, "There are exactly 4 crows.")
+  expect tab.is_visible("Across, on 1 lie and 1 truth!") and tab.is_visible("Next ravine")
+  tab.click("Play again")
+  expect nose(tab) == "1 ft" and tab.count(css(".offer")) == 3
+}
+
+test "a double click neither skips the crossing nor speaks in the next ravine" {
+  tab = open_tab("/")
+  say(tab, lie_for_2)
+  tab.double_click("Say it")
+  expect ravine_name(tab) == "1. Fibber’s Ditch" and nose(tab) == "6 ft"
+  wait(1s)
+  tab.double_click("Next ravine")
+  expect ravine_name(tab) == "2. Honest Hollow" and nose(tab) == "1 ft"
+}
+
+test "the same boast is a lie when he opens with it, and true later on" {
+  tab = open_tab("/?ravine=5")
+  say(tab, "My nose is longer than 2 feet.")
+  expect tab.texts(css(".script .verdict, .script small"))
+    == ["Lie +4", "His nose was 1 foot long.", "1 → 5 ft"]
+  tab.click("Take back")
+  say(tab, "There are exactly 3 clouds.")
+  say(tab, "My nose is longer than 2 feet.")
+
+  // The card is marked 4, but there were only 3 feet to take.
+  expect tab.texts(css(".script .verdict")) == ["Lie +2", "True −3"] and nose(tab) == "0 ft"
+}
+
+test "a shout scares a crow out of the picture, and taking it back brings the crow home" {
+  tab = open_tab("/?ravine=13")
+  say(tab, "There are exactly 3 sheep!")
+  expect tab.count(css(".crow:not(.flown)")) == 2 and tab.name_of(css(".stage")).contains("2 crows")
+  tab.click("Take back")
+  wait(1s)
+  expect tab.count(css(".crow:not(.flown)")) == 3
+}
+
+test "an address that names no ravine opens the first" {
+  tab = open_tab("/?ravine={each("0", "-3", "two", "", "99999999999999999999")}")
+  expect ravine_name(tab) == "1. Fibber’s Ditch"
+}
+
+test "the whole story can be played through" {
+  set_time_limit(120s)
+  tab = open_tab("/")
+  for i, it in story.levels {
+    expect ravine_name(tab) == "{i + 1}. {it.name}"
+    cross(tab, it.ravine.puzzle)
+    tab.click("Next ravine")
+    wait(1s)
+  }
+}
