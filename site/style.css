@@ -21,6 +21,8 @@
 body { background: var(--house); }
 
 button { touch-action: manipulation; }
+button:where(:not(.plain, .ghost)) { background: #ffe2c41a; }
+button:where(:not(.plain):hover:enabled) { background: #ffe2c430; }
 
 /* The one button that moves the play along. */
 button.brass {

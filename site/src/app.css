@@ -58,5 +58,5 @@ main {
   header { height: 48px; }
   main { grid-template: "title" "stage" "measures" "pit" / minmax(0, 1fr); }
   .wings { display: contents; }
-  .proscenium { border-width: 2px; }
+  .proscenium { border-width: 2px; box-shadow: none; }
 }

@@ -65,3 +65,9 @@ li > :nth-child(even) { justify-self: end; }
 small { color: var(--faded); font-size: 0.85rem; }
 
 @keyframes pop { from { scale: 0.3; opacity: 0; } }
+
+/* A small stage has no room for it there, so it becomes a subtitle. */
+@container (max-width: 540px) {
+  .bubble { inset: auto 0 3%; width: fit-content; max-width: 96%; margin: auto; font-size: 13px; transform-origin: center; }
+  .bubble::after { content: none; }
+}

@@ -16,8 +16,11 @@ pub view Nose(length: Feet, span: Feet) {
     <line class="aim" x2={layout.gap(span)}/>
     <g class="tag" class.too-long={length > span} style.translate="{min(@tip, tag_reach)}px 0">
       if @tip <= tag_reach { <line y2={layout.ground - nose_level + 7}/> }
-      <rect x="-36" y="36" width="72" height="34" rx="7"/>
-      <text y="61">"{length} ft"</text>
+      // The label of a very short nose hangs to one side, clear of his body.
+      <g transform="translate({max(36 - @tip, 0)} 0)">
+        <rect x="-36" y="36" width="72" height="34" rx="7"/>
+        <text y="61">"{length} ft"</text>
+      </g>
     </g>
     <clipPath id="beyond-face"><rect x="-2" y="-40" width={reach} height="80"/></clipPath>
     // The nose is one long pole that slides out of the face, so that its growth can be animated.
@@ -34,7 +37,7 @@ view Pole(foot: Int) {
     <path
       class="leaf"
       transform="translate({x} 0) scale(1 {if i % 2 == 0 { 1 } else { -1 }})"
-      d="M0-6l3-8Q1-28 19-28 20-12 3-14"
+      d="M0-5Q-3-26 19-28 20-8 0-5l11-14"
     />
   }
   <rect
