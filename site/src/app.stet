@@ -1,5 +1,6 @@
 import ./game
 import ./panels/cards { Cards }
+import ./panels/cricket { Cricket }
 import ./panels/curtain_call { CurtainCall }
 import ./panels/placard { Placard }
 import ./panels/script { Script, SpeechBubble }
@@ -15,6 +16,7 @@ view Page() {
       </div>
       <div class="wings">
         <Placard number={game.number} level={game.level} now={game.attempt.now}/>
+        <Cricket/>
         <Script turns={game.attempt.turns}/>
       </div>
       <div class="pit">

@@ -1,11 +1,14 @@
 // The state of the ravine that's being played.
 import router
 import ./attempt { Attempt }
+import ./hint { Hint, hint_for }
 import ./line
 import ./story
 
 pub const time_in_spotlight = 3500ms
 const time_to_breathe = 500ms
+
+type Motion = rolling | stopped | waiting_on_hint
 
 live addressed = number_in_address() else 1
 
@@ -13,11 +16,13 @@ pub var number = @addressed
 pub var level = story.levels[@number - 1]
 pub var attempt = Attempt(@level.ravine)
 pub var steps = 0
-pub var is_stopped = false
+pub var shown_hint: Hint? = none
+var motion = Motion.rolling
 
 pub live cards = @attempt.now.cards
 pub live current = line.current(@steps, @cards.size)
 pub live is_across = @attempt.now.is_spanned()
+pub live is_stopped = @motion != :rolling
 pub live is_rolling = not @is_stopped and not @is_across and @cards.size > 1
 
 fn number_in_address() -> Int? {
@@ -35,6 +40,7 @@ task follow_address {
 }
 
 pub fn begin() {
+  drop_hint()
   @attempt = Attempt(@level.ravine)
   @steps = 0
 }
@@ -61,7 +67,9 @@ task roll_line {
   @steps += 1
 }
 
-pub fn stop_or_roll() { @is_stopped = not @is_stopped }
+pub fn stop_or_roll() {
+  @motion = if @is_stopped { :rolling } else { :stopped }
+}
 
 pub fn wind(distance: Int) { @steps += distance }
 
@@ -70,6 +78,7 @@ pub fn bring_to_spotlight(index: Int) { wind(line.steps_to(index, @steps, @cards
 pub fn speak() {
   index = @current else return
   if @is_across or draw_breath.running { return }
+  drop_hint()
   @attempt.say(index)
 
   // The card that was next now has this index.
@@ -79,10 +88,27 @@ pub fn speak() {
 
 pub fn take_back() {
   @steps = @attempt.turns.last()?.index else return
+  drop_hint()
   @attempt.take_back()
 }
 
 pub fn start_over() {
+  drop_hint()
   @attempt.start_over()
   @steps = 0
+}
+
+pub fn ask_cricket() {
+  if @is_across { return }
+  answer = hint_for(@attempt)
+  @shown_hint = answer
+  if answer is :say(index) {
+    bring_to_spotlight(index)
+    if @motion == :rolling { @motion = :waiting_on_hint }
+  }
+}
+
+fn drop_hint() {
+  @shown_hint = none
+  if @motion == :waiting_on_hint { @motion = :rolling }
 }

@@ -1,0 +1,17 @@
+.cricket {
+  display: grid;
+  grid-template-columns: 50px 1fr;
+  gap: 6px 10px;
+  padding: 10px 12px;
+  background: #efe0bf;
+  color: var(--ink);
+}
+
+svg { grid-row: span 2; align-self: center; width: 100%; }
+p { margin: 0; font-size: 0.98rem; line-height: 1.2; }
+button { justify-self: start; background: #35602b; color: #fff; outline-color: var(--ink); }
+button:hover:enabled { background: #447838; }
+
+@media (max-width: 899px) {
+  .cricket { border-radius: 10px; }
+}

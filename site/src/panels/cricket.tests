@@ -1,0 +1,35 @@
+import test_tabs { BrowserTab, css, open_tab, wait }
+import ../playing { in_spotlight, lie_for_2, lie_for_3, say, truth_for_1 }
+
+with test_tabs
+
+fn heard(tab: BrowserTab) -> Text { tab.texts(css(".cricket p")).join("|") }
+
+test "the line waits on the cricket's card until it has been said" {
+  tab = open_tab("/?ravine=2")
+  tab.click("Ask the cricket")
+  expect heard(tab) == "I shouldn’t encourage you, but say “There are more clouds than sheep.”"
+  wait(4s)
+  expect in_spotlight(tab) == "There are more clouds than sheep."
+  tab.click("Say it")
+  expect heard(tab).starts_with("Too long is no better than too short.")
+  wait(4s)
+  expect in_spotlight(tab) == "There are exactly 4 crows."
+}
+
+test "a line that the player stopped is still stopped after a hint" {
+  tab = open_tab("/")
+  for button in ["Stop", "Ask the cricket", "Say it"] { tab.click(button) }
+  wait(4s)
+  expect in_spotlight(tab) == truth_for_1
+}
+
+test "at a dead end he says how far to go back, and doesn't repeat stale advice" {
+  tab = open_tab("/")
+  for sentence in [lie_for_3, truth_for_1, lie_for_2] { say(tab, sentence) }
+  expect heard(tab) == "That’s every card, and it doesn’t fit. Take something back."
+  tab.click("Ask the cricket")
+  expect heard(tab) == "There’s no way across from here. Take back 2 remarks."
+  tab.click(each("Take back", "Start over"))
+  expect heard(tab).starts_with("Every lie makes your nose longer")
+}
