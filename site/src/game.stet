@@ -3,7 +3,7 @@ import router
 import ./attempt { Attempt }
 import ./hint { Hint, hint_for }
 import ./line
-import ./story
+import ./road
 
 pub const time_in_spotlight = 3500ms
 const time_to_breathe = 500ms
@@ -13,7 +13,7 @@ type Motion = rolling | stopped | waiting_on_hint
 live addressed = number_in_address() else 1
 
 pub var number = @addressed
-pub var level = story.levels[@number - 1]
+pub var level = road.level_at(@number)
 pub var attempt = Attempt(@level.ravine)
 pub var steps = 0
 pub var shown_hint: Hint? = none
@@ -27,7 +27,7 @@ pub live is_rolling = not @is_stopped and not @is_across and @cards.size > 1
 
 fn number_in_address() -> Int? {
   asked = try (try router.query("ravine")).to_int()
-  if 1 <= asked <= story.levels.size { asked } else { none }
+  if 1 <= asked < Int.max_value() { asked } else { none }
 }
 
 task follow_address {
@@ -35,7 +35,7 @@ task follow_address {
 
   if @number == @addressed { return }
   @number = @addressed
-  @level = story.levels[@number - 1]
+  @level = road.level_at(@number)
   begin()
 }
 

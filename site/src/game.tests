@@ -1,5 +1,6 @@
 import test_tabs { BrowserTab, css, open_tab, wait }
 import ./playing { cross, lie_for_2, lie_for_3, nose, ravine_name, say }
+import ./story
 
 with test_tabs
 
@@ -73,7 +74,17 @@ test "the whole story can be played through" {
   for i, it in story.levels {
     expect ravine_name(tab) == "{i + 1}. {it.name}"
     cross(tab, it.ravine.puzzle)
-    tab.click("Next ravine")
+    expect tab.has_text(css(".curtain-call"), "Home at last") == (i == 19)
+    tab.click(if i == 19 { "Encore!" } else { "Next ravine" })
     wait(1s)
   }
+
+  expect ravine_name(tab) == "21. Showman’s Gorge"
+}
+
+test "a link to a ravine on the open road can be played" {
+  tab = open_tab("/?ravine=1883")
+  cross(tab, road.level_at(1883).ravine.puzzle)
+  tab.click("Next ravine")
+  expect tab.address() == "/?ravine=1884"
 }
