@@ -3,25 +3,31 @@ import router
 import ./attempt { Attempt }
 import ./hint { Hint, hint_for }
 import ./line
+import ./progress { Award }
 import ./road
+import ./saved
 
 pub const time_in_spotlight = 3500ms
 const time_to_breathe = 500ms
 
 type Motion = rolling | stopped | waiting_on_hint
 
-live addressed = number_in_address() else 1
+// This is read just once, or the page would leave a ravine as soon as it was crossed.
+var resumed = saved.so_far.first_uncrossed()
+live addressed = number_in_address() else @resumed
 
 pub var number = @addressed
 pub var level = road.level_at(@number)
 pub var attempt = Attempt(@level.ravine)
 pub var steps = 0
 pub var shown_hint: Hint? = none
+var had_hint = false
 var motion = Motion.rolling
 
 pub live cards = @attempt.now.cards
 pub live current = line.current(@steps, @cards.size)
 pub live is_across = @attempt.now.is_spanned()
+pub live award = Award(@attempt, @had_hint)
 pub live is_stopped = @motion != :rolling
 pub live is_rolling = not @is_stopped and not @is_across and @cards.size > 1
 
@@ -42,6 +48,7 @@ task follow_address {
 pub fn begin() {
   drop_hint()
   @attempt = Attempt(@level.ravine)
+  @had_hint = false
   @steps = 0
 }
 
@@ -80,6 +87,7 @@ pub fn speak() {
   if @is_across or draw_breath.running { return }
   drop_hint()
   @attempt.say(index)
+  if @is_across { saved.record(@number, @award.stars()) }
 
   // The card that was next now has this index.
   @steps = index
@@ -102,6 +110,7 @@ pub fn ask_cricket() {
   if @is_across { return }
   answer = hint_for(@attempt)
   @shown_hint = answer
+  @had_hint = true
   if answer is :say(index) {
     bring_to_spotlight(index)
     if @motion == :rolling { @motion = :waiting_on_hint }

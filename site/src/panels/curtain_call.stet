@@ -14,6 +14,7 @@ pub view CurtainCall() {
         if @is_home { "Home at last" } else { "Across" }
         ", on {@lies.with_noun("lie", "lies")} and {@truths.with_noun("truth", "truths")}!"
       </h2>
+      <Awards/>
     </div>
     <div class="choices">
       <button class="brass" autofocus on.click={game.go_on()}>
@@ -22,4 +23,24 @@ pub view CurtainCall() {
       <button on.click={game.begin()}><Icon name={icons.rotate_ccw}/>"Play again"</button>
     </div>
   </section>
+}
+
+view Awards() {
+  live fewest = game.level.ravine.fewest
+
+  <ul class="awards">
+    <Star is_won={true} won="An exact fit" missed=""/>
+    <Star
+      is_won={game.award.is_brief}
+      won="In only {@fewest} remarks"
+      missed="It can be done in {@fewest}"
+    />
+    <Star is_won={game.award.is_unaided} won="Without a hint" missed="The cricket helped"/>
+  </ul>
+}
+
+view Star(is_won: Bool, won: Str, missed: Str) {
+  <li class.won={is_won}>
+    <Icon name={icons.star}/>{if is_won { won } else { missed }}
+  </li>
 }

@@ -1,0 +1,44 @@
+import test_tabs { BrowserTab, css, open_blank_tab, open_tab }
+import ../playing { lie_for_2, lie_for_3, ravine_name, say }
+
+with test_tabs
+
+fn stars_won(tab: BrowserTab) -> List<Text> { tab.texts(css(".awards .won")) }
+
+test "a hint costs a star even after starting over, but playing again can win it" {
+  tab = open_tab("/")
+  say(tab, lie_for_3)
+  tab.click("Ask the cricket")
+  tab.click("Start over")
+  for sentence in [lie_for_3, lie_for_2] { say(tab, sentence) }
+  expect stars_won(tab) == ["An exact fit", "In only 2 remarks"]
+  tab.click("Play again")
+  for sentence in [lie_for_3, lie_for_2] { say(tab, sentence) }
+  expect stars_won(tab) == ["An exact fit", "In only 2 remarks", "Without a hint"]
+}
+
+test "the long way round costs a star" {
+  tab = open_tab("/?ravine=5")
+  say(tab, "There are more crows than trees.")
+  say(tab, "There are exactly 3 clouds.")
+  say(tab, "There are exactly 2 sheep.")
+  expect stars_won(tab) == ["An exact fit", "Without a hint"]
+  expect tab.is_visible("It can be done in 2") and tab.is_visible("Across, on 2 lies and 1 truth!")
+}
+
+test "the next visit opens at the first ravine that's still to be crossed" {
+  tab = open_tab("/")
+  for sentence in [lie_for_3, lie_for_2] { say(tab, sentence) }
+  expect ravine_name(tab) == "1. Fibber’s Ditch"
+  tab.reload()
+  expect ravine_name(tab) == "2. Honest Hollow"
+}
+
+test "the game can be played though its storage is damaged and full" {
+  tab = open_blank_tab()
+  tab.store(:local, "progress", "sawdust")
+  tab.visit("/")
+  tab.set_storage_full(true)
+  for sentence in [lie_for_3, lie_for_2] { say(tab, sentence) }
+  expect stars_won(tab).size == 3
+}
