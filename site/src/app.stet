@@ -2,13 +2,14 @@ import ./game
 import ./panels/cards { Cards }
 import ./panels/cricket { Cricket }
 import ./panels/curtain_call { CurtainCall }
+import ./panels/menu { Menu }
 import ./panels/placard { Placard }
 import ./panels/script { Script, SpeechBubble }
 import ./stage/stage { Stage }
 
 view Page() {
   <div class="theater dark">
-    <header><h1>"A Nose for Bridges"</h1></header>
+    <header><h1>"A Nose for Bridges"</h1><Menu/></header>
     <main key={game.number} style.--rows={game.level.ravine.puzzle.cards.size}>
       <div class="proscenium">
         <Stage attempt={game.attempt} sky={game.level.sky}/>

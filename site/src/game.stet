@@ -10,6 +10,8 @@ import ./saved
 pub const time_in_spotlight = 3500ms
 const time_to_breathe = 500ms
 
+// A dialog that covers the game.
+pub type Leaflet = playbill | help
 type Motion = rolling | stopped | waiting_on_hint
 
 // This is read just once, or the page would leave a ravine as soon as it was crossed.
@@ -21,6 +23,7 @@ pub var level = road.level_at(@number)
 pub var attempt = Attempt(@level.ravine)
 pub var steps = 0
 pub var shown_hint: Hint? = none
+pub var leaflet: Leaflet? = none
 var had_hint = false
 var motion = Motion.rolling
 
@@ -29,7 +32,7 @@ pub live current = line.current(@steps, @cards.size)
 pub live is_across = @attempt.now.is_spanned()
 pub live award = Award(@attempt, @had_hint)
 pub live is_stopped = @motion != :rolling
-pub live is_rolling = not @is_stopped and not @is_across and @cards.size > 1
+pub live is_rolling = not @is_stopped and not @is_across and @cards.size > 1 and @leaflet is none
 
 fn number_in_address() -> Int? {
   asked = try (try router.query("ravine")).to_int()
@@ -52,9 +55,18 @@ pub fn begin() {
   @steps = 0
 }
 
+pub fn open(chosen: Leaflet) { @leaflet = chosen }
+
+pub fn close_leaflet() { @leaflet = none }
+
+pub fn go_to(chosen: Int) {
+  close_leaflet()
+  if chosen != @number { router.push("?ravine={chosen}") } else if @is_across { begin() }
+}
+
 pub fn go_on() {
   if draw_breath.running { return }
-  router.push("?ravine={@number + 1}")
+  go_to(@number + 1)
   draw_breath()
 }
 

@@ -1,0 +1,24 @@
+// The buttons along the top, and the dialogs that they open.
+import icons { Icon }
+import widgets/dialog
+import ../game
+import ./playbill { Playbill }
+
+pub view Menu() {
+  <button class="ghost" aria-label="Ravines" on.click={game.open(:playbill)}>
+    <Icon name={icons.map}/><span class="wide-only">"Ravines"</span>
+  </button>
+  if game.leaflet == :playbill {
+    <Leaflet title="The Ravines"><Playbill on.pick={game.go_to(value)}/></Leaflet>
+  }
+}
+
+view Leaflet(title: Str, children: view()) {
+  <dialog.Dialog class="leaflet" aria-label={title} on.close={game.close_leaflet()}>
+    <div class="masthead">
+      <h2>{title}</h2>
+      <button class="ghost icon" aria-label="Close" on.click={game.close_leaflet()}><Icon name={icons.x}/></button>
+    </div>
+    <div>children()</div>
+  </dialog.Dialog>
+}

@@ -1,0 +1,28 @@
+.total { margin: 0 0 10px; color: var(--faded); }
+section { display: grid; grid-template-columns: 8rem repeat(4, 1fr); gap: 8px; margin: 8px 0 0; }
+h3 { align-self: center; margin: 0; font-size: 1rem; font-style: italic; font-weight: normal; line-height: 1.2; }
+
+.ticket {
+  display: grid;
+  align-content: space-between;
+  justify-items: start;
+  gap: 4px;
+  min-height: 66px;
+  padding: 9px 10px;
+  border-radius: 8px;
+  background: #ffe2c414;
+  font-size: 0.95rem;
+  line-height: 1.15;
+  text-align: start;
+  white-space: normal;
+}
+
+.ticket:hover { background: #ffe2c430; }
+.ticket[aria-current] { box-shadow: inset 0 0 0 2px var(--gold); }
+.stars { display: flex; color: #ffe2c455; }
+.won :global(svg) { color: var(--gold); fill: currentColor; }
+
+@media (max-width: 899px) {
+  section { grid-template-columns: 1fr 1fr; margin-top: 16px; }
+  h3 { grid-column: span 2; }
+}
