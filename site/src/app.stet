@@ -1,4 +1,5 @@
 import ./game
+import ./keyboard
 import ./panels/cards { Cards }
 import ./panels/cricket { Cricket }
 import ./panels/curtain_call { CurtainCall }
@@ -8,7 +9,7 @@ import ./panels/script { Script, SpeechBubble }
 import ./stage/stage { Stage }
 
 view Page() {
-  <div class="theater dark">
+  <div id="theater" tabindex="-1" class="theater dark" on.mousedown={keyboard.keep_focus(event)} on.keydown={keyboard.press(event)}>
     <header><h1>"A Nose for Bridges"</h1><Menu/></header>
     <main key={game.number} style.--rows={game.level.ravine.puzzle.cards.size}>
       <div class="proscenium">

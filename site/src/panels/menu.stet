@@ -2,12 +2,17 @@
 import icons { Icon }
 import widgets/dialog
 import ../game
+import ./help { Help }
 import ./playbill { Playbill }
 
 pub view Menu() {
   <button class="ghost" aria-label="Ravines" on.click={game.open(:playbill)}>
     <Icon name={icons.map}/><span class="wide-only">"Ravines"</span>
   </button>
+  <button class="ghost" aria-label="How to play" on.click={game.open(:help)}>
+    <Icon name={icons.circle_help}/><span class="wide-only">"How to play"</span>
+  </button>
+  if game.leaflet == :help { <Leaflet title="How to Play"><Help/></Leaflet> }
   if game.leaflet == :playbill {
     <Leaflet title="The Ravines"><Playbill on.pick={game.go_to(value)}/></Leaflet>
   }

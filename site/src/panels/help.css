@@ -1,0 +1,7 @@
+.help { display: grid; grid-template-columns: 1fr 15rem; align-items: start; gap: 16px 40px; }
+p, ul { margin: 0 0 12px; }
+b { color: var(--gold); }
+
+@media (max-width: 899px) {
+  .help { grid-template-columns: 1fr; }
+}
