@@ -9,7 +9,13 @@ import ./panels/script { Script, SpeechBubble }
 import ./stage/stage { Stage }
 
 view Page() {
-  <div id="theater" tabindex="-1" class="theater dark" on.mousedown={keyboard.keep_focus(event)} on.keydown={keyboard.press(event)}>
+  <div
+    id="theater"
+    tabindex="-1"
+    class="theater dark"
+    on.mousedown={keyboard.keep_focus(event)}
+    on.keydown={keyboard.press(event)}
+  >
     <header><h1>"A Nose for Bridges"</h1><Menu/></header>
     <main key={game.number} style.--rows={game.level.ravine.puzzle.cards.size}>
       <div class="proscenium">

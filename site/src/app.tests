@@ -10,3 +10,11 @@ test "the first ravine is drawn with all that there is to count" {
   expect tab.texts(css(".ruler text")) == ["1", "2", "3", "4", "5", "6"]
   expect tab.texts(css(".tag")) == ["1 ft"]
 }
+
+test "the sound stays off once it's turned off" {
+  tab = open_tab("/")
+  tab.click("Turn sound off")
+  tab.reload()
+  tab.click("Turn sound on")
+  expect tab.is_visible("Turn sound off")
+}

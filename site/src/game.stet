@@ -6,6 +6,7 @@ import ./line
 import ./progress { Award }
 import ./road
 import ./saved
+import ./sound
 
 pub const time_in_spotlight = 3500ms
 const time_to_breathe = 500ms
@@ -104,6 +105,7 @@ pub fn speak() {
   // The card that was next now has this index.
   @steps = index
   draw_breath()
+  if not saved.is_muted and @attempt.turns.last() is some(turn) { sound.play(turn) }
 }
 
 pub fn take_back() {

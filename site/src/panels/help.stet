@@ -4,7 +4,13 @@ import ../keyboard
 pub view Help() {
   <div class="help">
     <div>
-      <p>"Make his nose " <b>"exactly"</b> " as long as the gap, and he’ll use it as a bridge. Statements pass by on the line, and " <b>"Say it"</b> " speaks the one in the spotlight."</p>
+      <p>
+        "Make his nose "
+        <b>"exactly"</b>
+        " as long as the gap, and he’ll use it as a bridge. Statements pass by on the line, and "
+        <b>"Say it"</b>
+        " speaks the one in the spotlight."
+      </p>
       <ul>
         <li><b>"A lie"</b> " adds the length on its card."</li>
         <li><b>"A truth"</b> " takes that length away, or all the nose there is."</li>
@@ -12,7 +18,9 @@ pub view Help() {
         <li><b>"A dark card"</b> " is shouted, and afterward one crow flies off."</li>
         <li>"Each card can be said once. Those that you let pass come round again."</li>
       </ul>
-      <p>"There’s a star for crossing, one for using the fewest remarks, and one for doing without a hint. Stopping the line and taking remarks back cost nothing."</p>
+      <p>
+        "There’s a star for crossing, one for using the fewest remarks, and one for doing without a hint. Stopping the line and taking remarks back cost nothing."
+      </p>
     </div>
     <shortcuts.Sheet class="wide-only" commands={keyboard.commands}/>
   </div>

@@ -1,0 +1,47 @@
+// A small xylophone. Each length of nose has its own note, so a lie runs up the scale and a truth
+// runs down it.
+import browser
+import ./attempt { Turn }
+
+const lowest_pitch = 196.0
+const major_scale = [0, 2, 4, 5, 7, 9, 11]
+const fanfare = [7, 9, 11, 14, 11, 14]
+
+// A browser allows sound only after a press, so this is made for the first note.
+var audio: AudioContext? = none
+
+pub fn play(turn: Turn) {
+  after = turn.after()
+  (from, to) = (turn.before.scene.nose, after.scene.nose)
+  for step in 0..=(to - from).abs() {
+    strike(if to > from { from + step } else { from - step }, delay: 0.06 * F64(step), ring: 0.2)
+  }
+
+  if after.is_spanned() { celebrate() }
+}
+
+// The bell rings, and then a tune sees him over the bridge.
+fn celebrate() {
+  strike(21, delay: 0.55, ring: 1.4)
+  for beat, note in fanfare { strike(note, delay: 1.8 + 0.36 * F64(beat), ring: 0.6) }
+}
+
+// `delay` and `ring` are in seconds.
+fn strike(note: Int, delay: F64, ring: F64) {
+  if @audio is none and window.supports("AudioContext") { @audio = AudioContext() }
+  context = @audio else return
+  start = context.current_time + delay
+  tone = OscillatorNode(context, frequency: pitch(note), type: :triangle)
+  volume = GainNode(context)
+  volume.gain.set_value_at_time(0.14, start)
+  volume.gain.exponential_ramp_to_value_at_time(0.001, start + ring)
+  tone.connect(volume)
+  volume.connect(context.destination)
+  tone.start(start)
+  tone.stop(start + ring)
+}
+
+fn pitch(note: Int) -> F64 {
+  semitones = 12 * (note / major_scale.size) + major_scale[note % major_scale.size]
+  lowest_pitch * 2.0.pow(F64(semitones) / 12.0)
+}
