@@ -60,3 +60,9 @@ main {
   .wings { display: contents; }
   .proscenium { border-width: 2px; box-shadow: none; }
 }
+
+/* A phone on its side has the cards next to the stage. */
+@media (max-width: 899px) and (max-height: 500px) and (orientation: landscape) {
+  .theater { max-width: none; }
+  main { grid-template: "title pit" "stage pit" "measures pit" 1fr / 1fr 1fr; align-items: start; gap: 6px 12px; }
+}

@@ -32,6 +32,7 @@
   background: #d5c3a1;
   box-shadow: 0 3px 8px #0007;
   color: var(--ink);
+  font-size: min(1.0625rem, 1.6vw);
   line-height: 1.15;
   text-align: center;
   white-space: normal;
@@ -116,5 +117,7 @@
   .mark { padding: 3px 8px; font-size: 1rem; }
   .fuse { bottom: 1px; }
   .controls { grid-template-columns: auto auto; justify-content: space-between; column-gap: 6px; }
+  .stop { min-width: 4.4em; }
+  .stop, .undoing button { padding-inline: 7px; }
   .say { grid-area: 1 / 1 / 2 / 3; }
 }

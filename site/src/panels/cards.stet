@@ -19,6 +19,11 @@ pub view Cards() {
       for index, card in game.cards key index { <HangingCard card={card} index={index}/> }
       if game.cards.is_empty() { <p>"He has nothing left to say."</p> }
     </div>
+    <p class="sr-only" aria-live="polite">
+      if game.current is some(index) {
+        "{wording.sentence(game.cards[index])} Marked {wording.feet(game.cards[index].mark)}."
+      }
+    </p>
     <Controls/>
   </section>
 }

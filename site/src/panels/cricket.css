@@ -1,6 +1,6 @@
 .cricket {
   display: grid;
-  grid-template-columns: 50px 1fr;
+  grid-template-columns: 50px auto 1fr;
   gap: 6px 10px;
   padding: 10px 12px;
   background: #efe0bf;
@@ -8,7 +8,8 @@
 }
 
 svg { grid-row: span 2; align-self: center; width: 100%; }
-p { margin: 0; font-size: 0.98rem; line-height: 1.2; }
+small { align-self: center; color: #6b5644; font-style: italic; }
+p { grid-column: span 2; margin: 0; font-size: 0.98rem; line-height: 1.2; }
 button { justify-self: start; background: #35602b; color: #fff; outline-color: var(--ink); }
 button:hover:enabled { background: #447838; }
 

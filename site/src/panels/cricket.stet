@@ -18,6 +18,7 @@ pub view Cricket() {
     <button class="small" disabled={game.is_across} on.click={game.ask_cricket()}>
       "Ask the cricket"
     </button>
+    <small>"costs a star"</small>
   </section>
 }
 

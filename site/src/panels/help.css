@@ -1,5 +1,6 @@
 .help { display: grid; grid-template-columns: 1fr 15rem; align-items: start; gap: 16px 40px; }
 p, ul { margin: 0 0 12px; }
+.help :global(kbd) { color: var(--paper); border-color: #ffe2c455; }
 b { color: var(--gold); }
 
 @media (max-width: 899px) {

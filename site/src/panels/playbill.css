@@ -5,7 +5,7 @@ h3 { align-self: center; margin: 0; font-size: 1rem; font-style: italic; font-we
 .ticket {
   display: grid;
   align-content: space-between;
-  justify-items: start;
+  justify-content: start;
   gap: 4px;
   min-height: 66px;
   padding: 9px 10px;
