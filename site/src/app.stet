@@ -19,7 +19,7 @@ view Page() {
     <header><h1>"A Nose for Bridges"</h1><Menu/></header>
     <main key={game.number} style.--rows={game.level.ravine.puzzle.cards.size}>
       <div class="proscenium">
-        <Stage attempt={game.attempt} sky={game.level.sky}/>
+        <Stage attempt={game.attempt} sky={game.level.sky} is_home={game.is_home}/>
         <SpeechBubble turns={game.attempt.turns}/>
       </div>
       <div class="wings">

@@ -7,6 +7,7 @@ import ./progress { Award }
 import ./road
 import ./saved
 import ./sound
+import ./story
 
 pub const time_in_spotlight = 3500ms
 const time_to_breathe = 500ms
@@ -31,6 +32,7 @@ var motion = Motion.rolling
 pub live cards = @attempt.now.cards
 pub live current = line.current(@steps, @cards.size)
 pub live is_across = @attempt.now.is_spanned()
+pub live is_home = @number == story.levels.size
 pub live award = Award(@attempt, @had_hint)
 pub live is_stopped = @motion != :rolling
 pub live is_rolling = not @is_stopped and not @is_across and @cards.size > 1 and @leaflet is none

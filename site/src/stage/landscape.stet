@@ -88,6 +88,16 @@ pub view Bell(span: Feet, is_ringing: Bool) {
   </g>
 }
 
+// This takes the place of a fifth tree, which the story's last ravine doesn't have.
+pub view Cottage() {
+  <g class="cottage" transform="translate(808 366)" stroke="#54341f" stroke-width="2" stroke-linejoin="round">
+    <circle cy="-40" r="62" fill="#ffd98a" stroke="none" opacity="0.2"/>
+    <path d="M10-90v-28h11v40zM-27 0v-76h54V0z" fill="#efe0bf"/>
+    <path d="M-35-74L0-116l35 42z" fill="#b9483a"/>
+    <path d="M-10 0v-26a10 10 0 0 1 20 0V0zM-9-66H9v18H-9zM0-66v18M-9-57H9" fill="#ffc94d"/>
+  </g>
+}
+
 pub view Confetti() {
   for i in 0..60 {
     <g transform="translate({i * 163 % layout.width} -20)">

@@ -4,7 +4,7 @@ import ./layout
 
 const head_radius = 31
 
-pub view Puppet(puzzle: Puzzle) {
+pub view Puppet(puzzle: Puzzle, walk: Int) {
   live has_lied = puzzle.scene.previous is some(remark) and not remark.was_true
 
   <g transform="translate({layout.near_edge - head_radius} {layout.ground})">
@@ -14,7 +14,7 @@ pub view Puppet(puzzle: Puzzle) {
       key={puzzle.cards.size}
       class.guilty={@has_lied}
       class.crossing={puzzle.is_spanned()}
-      style.--walk="{layout.gap(puzzle.span) + 110}px"
+      style.--walk="{walk}px"
     >
       <path class="strings" d="M-6-170V-400M-36-52L-24-400M26-56L14-400"/>
       <g transform="translate(-7 -44)"><g class="leg back"><Leg/></g></g>

@@ -3,15 +3,18 @@ import ../attempt { Attempt }
 import ../level { Sky }
 import ../statement { Kind, Scene }
 import ../wording
-import ./landscape { Backdrop, Banks, Bell, Confetti, Curtains, Ruler }
+import ./landscape { Backdrop, Banks, Bell, Confetti, Cottage, Curtains, Ruler }
 import ./layout
 import ./nose { Nose }
 import ./puppet { Puppet }
 import ./things { Clouds, Crows, Flock, Trees }
 
-pub view Stage(attempt: Attempt, sky: Sky) {
+pub view Stage(attempt: Attempt, sky: Sky, is_home: Bool) {
   live scene = attempt.now.scene
   live span = attempt.now.span
+
+  // He usually walks on past the bell, but at home he stops before the door.
+  live walk = layout.gap(@span) + if is_home { 42 } else { 110 }
 
   <svg
     class="stage sky-{sky.name}"
@@ -22,12 +25,13 @@ pub view Stage(attempt: Attempt, sky: Sky) {
     <Backdrop/>
     <Clouds count={@scene.clouds}/>
     <Banks span={@span}/>
+    if is_home { <Cottage/> }
     <Trees count={@scene.trees}/>
     <Ruler span={@span}/>
     <Bell span={@span} is_ringing={attempt.now.is_spanned()}/>
     <Crows at_first={attempt.ravine.puzzle.scene.crows} count={@scene.crows}/>
     <Nose length={@scene.nose} span={@span}/>
-    <Puppet puzzle={attempt.now}/>
+    <Puppet puzzle={attempt.now} walk={@walk}/>
     <Flock count={@scene.sheep}/>
     if attempt.now.is_spanned() { <Confetti/> }
     <Curtains/>
