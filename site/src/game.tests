@@ -56,6 +56,7 @@ test "the same boast is a lie when he opens with it, and true later on" {
 
 test "a shout scares a crow out of the picture, and taking it back brings the crow home" {
   tab = open_tab("/?ravine=13")
+  expect tab.texts(css(".offer.shout .words")) == ["There are exactly 3 sheep!"]
   say(tab, "There are exactly 3 sheep!")
   expect tab.count(css(".crow:not(.flown)")) == 2 and tab.name_of(css(".stage")).contains("2 crows")
   tab.click("Take back")

@@ -24,6 +24,8 @@ test "the long way round costs a star" {
   say(tab, "There are exactly 2 sheep.")
   expect stars_won(tab) == ["An exact fit", "Without a hint"]
   expect tab.is_visible("It can be done in 2") and tab.is_visible("Across, on 2 lies and 1 truth!")
+  tab.click("Ravines")
+  expect tab.is_visible("5. Boaster’s Gap, 2 of 3 stars")
 }
 
 test "the next visit opens at the first ravine that's still to be crossed" {

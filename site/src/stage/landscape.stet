@@ -90,7 +90,13 @@ pub view Bell(span: Feet, is_ringing: Bool) {
 
 // This takes the place of a fifth tree, which the story's last ravine doesn't have.
 pub view Cottage() {
-  <g class="cottage" transform="translate(808 366)" stroke="#54341f" stroke-width="2" stroke-linejoin="round">
+  <g
+    class="cottage"
+    transform="translate(808 366)"
+    stroke="#54341f"
+    stroke-width="2"
+    stroke-linejoin="round"
+  >
     <circle cy="-40" r="62" fill="#ffd98a" stroke="none" opacity="0.2"/>
     <path d="M10-90v-28h11v40zM-27 0v-76h54V0z" fill="#efe0bf"/>
     <path d="M-35-74L0-116l35 42z" fill="#b9483a"/>
