@@ -1,4 +1,5 @@
 // What the puppet can say, and how it's judged.
+import ./meaning
 
 // The picture has a place for this many of each kind of thing.
 pub const most_of_a_kind = 5
@@ -42,6 +43,11 @@ pub data Scene {
 }
 
 pub fn Scene.count(self, kind: Kind) -> Count {
+  claim if kind == :crow { result == @crows }
+  claim if kind == :tree { result == @trees }
+  claim if kind == :sheep { result == @sheep }
+  claim if kind == :cloud { result == @clouds }
+
   match kind {
     :crow => @crows
     :tree => @trees
@@ -52,6 +58,8 @@ pub fn Scene.count(self, kind: Kind) -> Count {
 
 // Until he has spoken, anything that he says about his previous remark is a lie.
 pub fn Statement.is_true_in(self, scene: Scene) -> Bool {
+  claim result == meaning.holds(self, scene)
+
   match self {
     :more(one, other) => scene.count(one) > scene.count(other)
     :same_number(one, other) => scene.count(one) == scene.count(other)
