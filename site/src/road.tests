@@ -13,3 +13,45 @@ test "any number gives a ravine that takes thought, and always the same one" (of
   expect ravine.fewest >= 4 and ravine.puzzle.span <= 20
   expect Set.of(ravine.puzzle.cards.map(card => card.statement)).size == 6
 }
+
+// Shared links and saved stars both go by number, so a ravine that's been published has to stay as
+// it is. If this fails, mend the story or the generator, and leave the file alone.
+const published: [u8] = embed "golden/ravines.txt"
+
+test "each number still has the ravine that it was published with" {
+  set_time_limit(120s)
+  far_along = [1883, 1_000_000, 2.pow(32) + 21, 2.pow(53) + 1, Int.max_value() - 1]
+  numbers = List.filled_by(120, i => i + 1) + far_along
+  text = published.utf8_lossy()
+  lines = text.lines()
+  expect lines.size == numbers.size
+  for i, number in numbers { expect summary(number) == lines[i] }
+}
+
+// This doesn't use a card's words, so that they can be improved without touching the file.
+fn summary(number: Int) -> Text {
+  level = level_at(number)
+  Puzzle { span, scene, cards } = level.ravine.puzzle
+  scenery = "{scene.crows} {scene.trees} {scene.sheep} {scene.clouds}"
+  offers = cards.map(
+    card => "{shorthand(card.statement)}{if card.is_shout { "!" } else { "" }} {card.mark}"
+  )
+  "{number} {level.name} | {scene.nose} to {span} | {scenery} | {offers.join(", ")}"
+}
+
+fn shorthand(statement: Statement) -> Text {
+  match statement {
+    :more(one, other) => "{one.name}>{other.name}"
+    :same_number(one, other) => "{one.name}={other.name}"
+    :exactly(count, kind) => "{kind.name}={count}"
+    :odd_number(kind) => "{kind.name}-odd"
+    :nose_longer_than(length) => "nose>{length}"
+    :nose_shorter_than(length) => "nose<{length}"
+    :nose_even => "nose-even"
+    :nose_odd => "nose-odd"
+    :just_lied => "said-lie"
+    :just_told_truth => "said-truth"
+    :just_mentioned(kind) => "said-{kind.name}"
+    :just_mentioned_nose => "said-nose"
+  }
+}
