@@ -1,6 +1,7 @@
 // One try at a ravine: what has been said so far, and where that leaves him.
 import ./puzzle { Card, Puzzle }
 import ./ravine { Ravine }
+import ./statement { Remark }
 
 // A card that was said, with the puzzle as it stood just before.
 pub data Turn { before: Puzzle, index: Int } where before.can_say(index)
@@ -9,7 +10,13 @@ pub fn Turn.card(self) -> Card { @before.cards[@index] }
 
 pub fn Turn.after(self) -> Puzzle { @before.after(@index) }
 
-pub fn Turn.was_true(self) -> Bool { @card().statement.is_true_in(@before.scene) }
+pub fn Turn.was_true(self) -> Bool {
+  // The card and the verdict that the player is shown are the ones that moved the nose.
+  claim @after().scene.previous == Remark { statement: @card().statement, was_true: result }
+  claim result == (@after().scene.nose <= @before.scene.nose)
+
+  @card().statement.is_true_in(@before.scene)
+}
 
 pub type Attempt {
   pub readonly ravine: Ravine,
@@ -21,10 +28,15 @@ pub type Attempt {
   claim every i in 1..@turns.size { @turns[i].before == @turns[i - 1].after() }
   claim @now == if @turns.last() is some(last) { last.after() } else { @ravine.puzzle }
 
-pub fn Attempt.new(ravine: Ravine) -> Attempt { Attempt { ravine, turns: [], now: ravine.puzzle } }
+pub fn Attempt.new(ravine: Ravine) -> Attempt {
+  claim result.ravine == ravine and result.turns.is_empty()
+
+  Attempt { ravine, turns: [], now: ravine.puzzle }
+}
 
 pub fn Attempt.say(edit self, index: Int) {
   require @now.can_say(index)
+  claim @now == (old @now).after(index)
 
   // What he says now changes nothing about what he said before.
   claim @turns == old @turns + [Turn { before: old @now, index }]
@@ -46,6 +58,7 @@ pub fn Attempt.take_back(edit self) {
 
 pub fn Attempt.start_over(edit self) {
   claim @now == @ravine.puzzle and @ravine == old @ravine
+  claim @turns.is_empty()
 
   @turns.clear()
   @now = @ravine.puzzle

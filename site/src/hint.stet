@@ -25,6 +25,10 @@ pub fn hint_for(attempt: Attempt) -> Hint {
       and every i in turns.size - count + 1..turns.size { not is_solvable(turns[i].before) }
   }
 
+  // He always has an answer. The search goes only as deep as there are cards.
+  claim terminates
+  claim never panics except ["deep recursion"]
+
   if shortest_route(attempt.now) is some(route) { return :say(route[0]) }
   for i, turn in reverse attempt.turns {
     if shortest_route(turn.before) is not none { return :take_back(attempt.turns.size - i) }

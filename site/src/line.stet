@@ -8,6 +8,15 @@ pub fn current(steps: Int, size: Size) -> Int? {
   if size == 0 { none } else { steps.floor_mod(size) }
 }
 
+// The line starts at the first card, and each step brings the next, and after the last the first.
+pub proof fn cards_take_turns(steps: Int, size: Size) {
+  require size > 0 and steps < Int.max_value()
+  claim current(0, size) == 0
+  claim if current(steps, size) is some(index) {
+    current(steps + 1, size) == if index == size - 1 { 0 } else { index + 1 }
+  }
+}
+
 // How many cards hang on the side that has already passed the spotlight.
 pub fn passed(size: Size) -> Int { max(size - 1, 0) / 2 }
 

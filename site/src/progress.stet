@@ -17,7 +17,11 @@ pub fn Award.stars(self) -> Stars { 1 + Int(@is_brief) + Int(@is_unaided) }
 pub data Progress { best: Map<Int, Stars> = Map() }
 pub Progress is Json
 
-pub fn Progress.stars(self, number: Int) -> Stars { @best.get(number) else 0 }
+pub fn Progress.stars(self, number: Int) -> Stars {
+  claim if @best.has(number) { @best.get(number) == result } else { result == 0 }
+
+  @best.get(number) else 0
+}
 
 pub fn Progress.record(edit self, number: Int, stars: Stars) {
   claim @stars(number) == max(old @stars(number), stars)
@@ -27,6 +31,9 @@ pub fn Progress.record(edit self, number: Int, stars: Stars) {
 }
 
 pub fn Progress.first_uncrossed(self, from: Int = 1) -> Int {
+  claim result >= from and @stars(result) == 0
+  claim every earlier in from..result { @stars(earlier) > 0 }
+
   var number = from
   while @stars(number) > 0 { number += 1 }
 

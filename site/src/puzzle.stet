@@ -12,10 +12,19 @@ pub data Card { statement: Statement, mark: Mark, is_shout: Bool = false }
 pub data Puzzle { span: Feet, scene: Scene, cards: List<Card> }
   where scene.nose <= Int.max_value() - longest_mark * cards.size
 
-pub fn Puzzle.is_spanned(self) -> Bool { @scene.nose == @span }
+pub fn Puzzle.is_spanned(self) -> Bool {
+  // A nose that's too long is no more a bridge than one that's too short.
+  claim result == not (@scene.nose < @span or @scene.nose > @span)
+
+  @scene.nose == @span
+}
 
 // Once the nose fits, he crosses, and says no more.
-pub fn Puzzle.can_say(self, index: Int) -> Bool { 0 <= index < @cards.size and not @is_spanned() }
+pub fn Puzzle.can_say(self, index: Int) -> Bool {
+  claim result == (@cards.get(index) is not none and @scene.nose != @span)
+
+  0 <= index < @cards.size and not @is_spanned()
+}
 
 // The puzzle that's left when he has said the card at `index`.
 pub fn Puzzle.after(self, index: Int) -> Puzzle {

@@ -24,6 +24,7 @@ pub fn shortest_route(puzzle: Puzzle) -> List<Int>? {
   claim if result is some(route) { solves(puzzle, route) }
   claim if result is some(route) { not is_solvable_within(puzzle, route.size - 1) }
   claim (result is none) == not is_solvable(puzzle)
+  claim terminates
 
   for limit in 0..=puzzle.cards.size {
     invariant not is_solvable_within(puzzle, limit - 1)
