@@ -28,7 +28,7 @@ view Page() {
         <Script turns={game.attempt.turns}/>
       </div>
       <div class="pit">
-        if game.is_across { <CurtainCall/> } else { <Cards/> }
+        if game.award is some(award) { <CurtainCall award={award}/> } else { <Cards/> }
       </div>
     </main>
   </div>

@@ -1,6 +1,7 @@
 // One try at a ravine: what has been said so far, and where that leaves him.
 import ./puzzle { Card, Puzzle }
 import ./ravine { Ravine }
+import ./solver { solves }
 import ./statement { Remark }
 
 // A card that was said, with the puzzle as it stood just before.
@@ -27,6 +28,8 @@ pub type Attempt {
   claim if @turns.first() is some(first) { first.before == @ravine.puzzle }
   claim every i in 1..@turns.size { @turns[i].before == @turns[i - 1].after() }
   claim @now == if @turns.last() is some(last) { last.after() } else { @ravine.puzzle }
+  // The gap never moves.
+  claim @now.span == @ravine.puzzle.span and every turn in @turns { turn.before.span == @now.span }
 
 pub fn Attempt.new(ravine: Ravine) -> Attempt {
   claim result.ravine == ravine and result.turns.is_empty()
@@ -62,4 +65,12 @@ pub fn Attempt.start_over(edit self) {
 
   @turns.clear()
   @now = @ravine.puzzle
+}
+
+// Once he's across, his remarks from any turn onward are a way across from there.
+pub proof fn shows_a_way(attempt: Attempt, from: Int) {
+  require attempt.now.is_spanned() and 0 <= from < attempt.turns.size
+  claim solves(attempt.turns[from].before, attempt.turns[from..].map(turn => turn.index))
+
+  if from + 1 < attempt.turns.size { shows_a_way(attempt, from + 1) }
 }

@@ -33,7 +33,7 @@ pub live cards = @attempt.now.cards
 pub live current = line.current(@steps, @cards.size)
 pub live is_across = @attempt.now.is_spanned()
 pub live is_home = @number == story.levels.size
-pub live award = Award(@attempt, @had_hint)
+pub live award = Award.won_by(@attempt, @had_hint)
 pub live is_stopped = @motion != :rolling
 pub live is_rolling = not @is_stopped and not @is_across and @cards.size > 1 and @leaflet is none
 
@@ -102,7 +102,7 @@ pub fn speak() {
   if @is_across or draw_breath.running { return }
   drop_hint()
   @attempt.say(index)
-  if @is_across { saved.record(@number, @award.stars()) }
+  if @award is some(award) { saved.record(@number, award.stars()) }
 
   // The card that was next now has this index.
   @steps = index

@@ -1,17 +1,34 @@
 // The stars that the player has won.
 import json { Json }
-import ./attempt { Attempt }
+import ./attempt { Attempt, shows_a_way }
+import ./solver { is_solvable_within }
 
 pub type Stars = Int where 0 <= it <= 3
 
 // One star is for getting across, and there's one more for each of these.
-pub data Award { is_brief: Bool, is_unaided: Bool }
+pub type Award { pub readonly is_brief: Bool, pub readonly is_unaided: Bool }
 
-pub fn Award.new(attempt: Attempt, had_hint: Bool) -> Award {
+// This is the only way to get an Award, and it returns none unless he's across.
+pub fn Award.won_by(attempt: Attempt, had_hint: Bool) -> Award? {
+  claim (result is none) == (attempt.now.scene.nose != attempt.ravine.puzzle.span)
+  claim if result is some(award) { award.is_unaided != had_hint }
+
+  // The star for the fewest remarks is missed just when there really is a shorter way.
+  claim if result is some(award) {
+    award.is_brief == not is_solvable_within(attempt.ravine.puzzle, attempt.turns.size - 1)
+  }
+
+  if not attempt.now.is_spanned() { return none }
+  proof shows_a_way(attempt, 0)
   Award { is_brief: attempt.turns.size == attempt.ravine.fewest, is_unaided: not had_hint }
 }
 
-pub fn Award.stars(self) -> Stars { 1 + Int(@is_brief) + Int(@is_unaided) }
+pub fn Award.stars(self) -> Stars {
+  claim result
+    == if @is_brief and @is_unaided { 3 } else if @is_brief or @is_unaided { 2 } else { 1 }
+
+  1 + Int(@is_brief) + Int(@is_unaided)
+}
 
 // `best` is keyed by the ravine's number.
 pub data Progress { best: Map<Int, Stars> = Map() }

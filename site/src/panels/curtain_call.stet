@@ -1,8 +1,9 @@
 // What takes the place of the cards once he's across.
 import icons { Icon }
 import ../game
+import ../progress { Award }
 
-pub view CurtainCall() {
+pub view CurtainCall(award: Award) {
   live truths = game.attempt.turns.count(turn => turn.was_true())
   live lies = game.attempt.turns.size - @truths
 
@@ -12,7 +13,7 @@ pub view CurtainCall() {
         if game.is_home { "Home at last" } else { "Across" }
         ", on {@lies.with_noun("lie", "lies")} and {@truths.with_noun("truth", "truths")}!"
       </h2>
-      <Awards/>
+      <Awards award={award}/>
     </div>
     <div class="choices">
       <button class="brass" autofocus on.click={game.go_on()}>
@@ -23,17 +24,17 @@ pub view CurtainCall() {
   </section>
 }
 
-view Awards() {
+view Awards(award: Award) {
   live fewest = game.level.ravine.fewest
 
   <ul class="awards">
     <Star is_won={true} won="An exact fit" missed=""/>
     <Star
-      is_won={game.award.is_brief}
+      is_won={award.is_brief}
       won="In only {@fewest} remarks"
       missed="It can be done in {@fewest}"
     />
-    <Star is_won={game.award.is_unaided} won="Without a hint" missed="The cricket helped"/>
+    <Star is_won={award.is_unaided} won="Without a hint" missed="The cricket helped"/>
   </ul>
 }
 
