@@ -1,10 +1,6 @@
-// The state of the ravine that's being played.
+// The page's state: the play in progress, and the address, timers and dialogs around it.
 import router
-import ./attempt { Attempt }
-import ./hint { Hint, hint_for }
-import ./line
-import ./progress { Award }
-import ./road
+import ./play { Play }
 import ./saved
 import ./sound
 import ./story
@@ -20,20 +16,22 @@ type Motion = rolling | stopped | waiting_on_hint
 var resumed = saved.so_far.first_uncrossed()
 live addressed = number_in_address() else @resumed
 
-pub var number = @addressed
-pub var level = road.level_at(@number)
-pub var attempt = Attempt(@level.ravine)
-pub var steps = 0
-pub var shown_hint: Hint? = none
+var play = Play(@addressed)
 pub var leaflet: Leaflet? = none
-var had_hint = false
 var motion = Motion.rolling
 
+tested claim @play.number == @addressed
+
+pub live number = @play.number
+pub live level = @play.level
+pub live attempt = @play.attempt
+pub live steps = @play.steps
+pub live shown_hint = @play.shown_hint
 pub live cards = @attempt.now.cards
-pub live current = line.current(@steps, @cards.size)
-pub live is_across = @attempt.now.is_spanned()
+pub live current = @play.current()
+pub live is_across = @play.is_across()
 pub live is_home = @number == story.levels.size
-pub live award = Award.won_by(@attempt, @had_hint)
+pub live award = @play.award()
 pub live is_stopped = @motion != :rolling
 pub live is_rolling = not @is_stopped and not @is_across and @cards.size > 1 and @leaflet is none
 
@@ -46,16 +44,13 @@ task follow_address {
   restart on @addressed
 
   if @number == @addressed { return }
-  @number = @addressed
-  @level = road.level_at(@number)
-  begin()
+  @play = Play(@addressed)
+  release_line()
 }
 
 pub fn begin() {
-  drop_hint()
-  @attempt = Attempt(@level.ravine)
-  @had_hint = false
-  @steps = 0
+  @play = @play.again()
+  release_line()
 }
 
 pub fn open(chosen: Leaflet) { @leaflet = chosen }
@@ -86,54 +81,42 @@ task roll_line {
   restart on @steps, @cards
 
   await sleep(time_in_spotlight)
-  @steps += 1
+  wind(1)
 }
 
 pub fn stop_or_roll() {
   @motion = if @is_stopped { :rolling } else { :stopped }
 }
 
-pub fn wind(distance: Int) { @steps += distance }
+pub fn wind(distance: Int) { @play.wind(distance) }
 
-pub fn bring_to_spotlight(index: Int) { wind(line.steps_to(index, @steps, @cards.size)) }
+pub fn bring_to_spotlight(index: Int) { @play.bring_to_spotlight(index) }
 
 pub fn speak() {
-  index = @current else return
-  if @is_across or draw_breath.running { return }
-  drop_hint()
-  @attempt.say(index)
-  if @award is some(award) { saved.record(@number, award.stars()) }
-
-  // The card that was next now has this index.
-  @steps = index
+  if draw_breath.running { return }
+  turn = @play.speak() else return
+  if @play.award() is some(award) { saved.record(@play.number, award.stars()) }
+  release_line()
   draw_breath()
-  if not saved.is_muted and @attempt.turns.last() is some(turn) { sound.play(turn) }
+  if not saved.is_muted { sound.play(turn) }
 }
 
 pub fn take_back() {
-  @steps = @attempt.turns.last()?.index else return
-  drop_hint()
-  @attempt.take_back()
+  @play.take_back()
+  release_line()
 }
 
 pub fn start_over() {
-  drop_hint()
-  @attempt.start_over()
-  @steps = 0
+  @play.start_over()
+  release_line()
 }
 
 pub fn ask_cricket() {
-  if @is_across { return }
-  answer = hint_for(@attempt)
-  @shown_hint = answer
-  @had_hint = true
-  if answer is :say(index) {
-    bring_to_spotlight(index)
-    if @motion == :rolling { @motion = :waiting_on_hint }
-  }
+  @play.ask_cricket()
+  if @shown_hint is some(:say(_)) and @motion == :rolling { @motion = :waiting_on_hint }
 }
 
-fn drop_hint() {
-  @shown_hint = none
-  if @motion == :waiting_on_hint { @motion = :rolling }
+// A line that was waiting on a hint rolls on once the hint has gone.
+fn release_line() {
+  if @shown_hint is none and @motion == :waiting_on_hint { @motion = :rolling }
 }

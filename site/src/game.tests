@@ -1,6 +1,7 @@
 import test_tabs { BrowserTab, css, open_tab, wait }
 import ./playing { cross, lie_for_2, lie_for_3, nose, ravine_name, say }
 import ./story
+import ./road
 
 with test_tabs
 

@@ -1,0 +1,142 @@
+// One visit to a ravine: its number, the attempt on it, the line of cards and the cricket's help.
+// They're one value so that no handler can put them out of step.
+import ./attempt { Attempt, Turn }
+import ./hint { Hint, hint_for }
+import ./level { Level }
+import ./line
+import ./progress { Award }
+import ./road
+import ./solver { is_solvable_within }
+
+pub type Play {
+  pub readonly number: Int,
+  pub readonly level: Level,
+  pub readonly attempt: Attempt,
+  pub readonly steps: Int = 0,
+  pub readonly shown_hint: Hint? = none,
+  had_hint: Bool = false,
+}
+  // The attempt is on the ravine that has this number.
+  claim @number >= 1 and @level == road.level_at(@number) and @attempt.ravine == @level.ravine
+  // A hint that's on show is never stale, and has been paid for.
+  claim if @shown_hint is some(hint) {
+    @had_hint and not @attempt.now.is_spanned() and hint == hint_for(@attempt)
+  }
+  // No move changes the ravine, and only asking the cricket changes whether he has helped.
+  claim every method { @number == old @number }
+  claim every method except [ask_cricket] { @had_hint == old @had_hint }
+
+pub fn Play.new(number: Int) -> Play {
+  require number >= 1
+  claim result.number == number and result.is_fresh()
+
+  level = road.level_at(number)
+  Play { number, level, attempt: Attempt(level.ravine) }
+}
+
+// A new visit to the same ravine, which forgets any hint.
+pub fn Play.again(self) -> Play {
+  claim result.number == @number and result.is_fresh()
+
+  Play { number: @number, level: @level, attempt: Attempt(@level.ravine) }
+}
+
+spec fn Play.is_fresh(self) -> Bool { @attempt.turns.is_empty() and @steps == 0 and not @had_hint }
+
+// The index of the card in the spotlight.
+pub fn Play.current(self) -> Int? {
+  spec size = @attempt.now.cards.size
+  claim if result is some(index) {
+    0 <= index < size and (@steps - index) % size == 0
+  } else {
+    size == 0
+  }
+
+  line.current(@steps, @attempt.now.cards.size)
+}
+
+pub fn Play.is_across(self) -> Bool {
+  claim result == (@attempt.now.scene.nose == @level.ravine.puzzle.span)
+
+  @attempt.now.is_spanned()
+}
+
+pub fn Play.award(self) -> Award? {
+  spec puzzle = road.level_at(@number).ravine.puzzle
+  claim (result is not none) == (@attempt.now.scene.nose == puzzle.span)
+  claim if result is some(award) {
+    award.is_unaided != @had_hint
+      and award.is_brief == not is_solvable_within(puzzle, @attempt.turns.size - 1)
+  }
+
+  Award.won_by(@attempt, @had_hint)
+}
+
+pub fn Play.wind(edit self, distance: Int) {
+  claim identical(self, Play { ..old self, steps: @steps }) and @steps == old @steps + distance
+
+  @steps += distance
+}
+
+pub fn Play.bring_to_spotlight(edit self, index: Int) {
+  require 0 <= index < @attempt.now.cards.size
+  claim identical(self, Play { ..old self, steps: @steps }) and @current() == index
+
+  @wind(line.steps_to(index, @steps, @attempt.now.cards.size))
+}
+
+// Says the card in the spotlight. Returns none if he's across, or has run out of cards.
+pub fn Play.speak(edit self) -> Turn? {
+  claim (result is none) == (old @is_across() or old @attempt.now.cards.is_empty())
+  claim if result is none { identical(self, old self) }
+  claim if result is some(turn) {
+    turn.index == old @current()
+      and turn.before == old @attempt.now
+      and @attempt.turns == old @attempt.turns + [turn]
+  }
+
+  // The card that was next on the line takes its place.
+  claim if result is some(turn) and @current() is some(next) {
+    @attempt.now.cards[next] == (turn.before.cards.get(turn.index + 1) else turn.before.cards[0])
+  }
+
+  index = try @current()
+  if @is_across() { return none }
+  @shown_hint = none
+  @attempt.say(index)
+  @steps = index
+  @attempt.turns.last()
+}
+
+// Unsays the last card, if there is one, and returns it to the spotlight.
+pub fn Play.take_back(edit self) {
+  claim if (old @attempt.turns).last() is some(turn) {
+    @attempt.turns + [turn] == old @attempt.turns and @current() == turn.index
+  } else {
+    identical(self, old self)
+  }
+
+  @steps = @attempt.turns.last()?.index else return
+  @shown_hint = none
+  @attempt.take_back()
+}
+
+pub fn Play.start_over(edit self) {
+  claim @attempt.turns.is_empty() and @steps == 0
+
+  @shown_hint = none
+  @attempt.start_over()
+  @steps = 0
+}
+
+pub fn Play.ask_cricket(edit self) {
+  claim @attempt == old @attempt
+  claim if @is_across() { identical(self, old self) } else { @shown_hint is not none }
+  claim if @shown_hint is some(:say(index)) { @current() == index }
+
+  if @is_across() { return }
+  answer = hint_for(@attempt)
+  @shown_hint = answer
+  @had_hint = true
+  if answer is :say(index) { @bring_to_spotlight(index) }
+}

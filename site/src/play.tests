@@ -1,0 +1,34 @@
+// The first ravine's cards are a lie for 3, a truth for 1 and a lie for 2. The two lies span it.
+fn tell_both_lies(edit play: Play) {
+  for index in [0, 1] {
+    play.bring_to_spotlight(index)
+    expect play.speak()?.index == index
+  }
+}
+
+test "once he's across, neither a press nor the cricket can cost him a star" {
+  var play = Play(1)
+  tell_both_lies(edit play)
+  expect play.speak() is none
+  play.ask_cricket()
+  expect play.shown_hint is none and play.award()?.stars() == 3
+}
+
+test "a hint is paid for until the ravine is played again" {
+  var play = Play(1)
+  play.ask_cricket()
+  play.start_over()
+  expect play.shown_hint is none and play.award() is none
+  tell_both_lies(edit play)
+  expect play.award()?.stars() == 2
+  expect play.again() == Play(1)
+}
+
+test "a line that's wound backward says the card in the spotlight too" {
+  var play = Play(1)
+  play.wind(-4)
+  expect play.speak()?.card().mark == 2
+  expect play.current() == 0
+  play.take_back()
+  expect play.current() == 2 and play.attempt == Play(1).attempt
+}
