@@ -6,7 +6,23 @@ import ./panels/curtain_call { CurtainCall }
 import ./panels/menu { Menu }
 import ./panels/placard { Placard }
 import ./panels/script { Script, SpeechBubble }
+import ./play { Play }
+import ./progress { Progress }
+import ./saved
 import ./stage/stage { Stage }
+
+// These claims cover every handler and task, including any that's added later.
+
+// Stars come only from a Play, which gives them just for a crossing, and nothing else saves any.
+claim never uses Progress.record except [Play.add_stars_to]
+claim never uses Storage.set except [saved.record, saved.toggle_sound]
+
+// Only the player's keys and buttons make these moves, so no timer of the game's can.
+claim never uses Play.speak except [keyboard.press, Cards]
+claim never uses Play.take_back except [keyboard.press, Cards]
+claim never uses Play.start_over except [keyboard.press, Cards]
+claim never uses Play.ask_cricket except [keyboard.press, Cricket]
+claim never uses Play.again except [keyboard.press, CurtainCall, Menu]
 
 view Page() {
   <div

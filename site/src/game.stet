@@ -80,6 +80,10 @@ task roll_line {
   run while @is_rolling
   restart on @steps, @cards
 
+  // Time only winds the line on by a card. app.stet rules out the other moves.
+  claim before Play.wind(_, distance) { distance == 1 }
+  claim Play.new never called
+
   await sleep(time_in_spotlight)
   wind(1)
 }
@@ -93,9 +97,12 @@ pub fn wind(distance: Int) { @play.wind(distance) }
 pub fn bring_to_spotlight(index: Int) { @play.bring_to_spotlight(index) }
 
 pub fn speak() {
+  // A press doesn't first move the line to another card.
+  claim never uses Play.wind
+
   if draw_breath.running { return }
   turn = @play.speak() else return
-  if @play.award() is some(award) { saved.record(@play.number, award.stars()) }
+  if @is_across { saved.record(@play) }
   release_line()
   draw_breath()
   if not saved.is_muted { sound.play(turn) }

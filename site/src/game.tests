@@ -90,3 +90,30 @@ test "a link to a ravine on the open road can be played" {
   tab.click("Next ravine")
   expect tab.address() == "/?ravine=1884"
 }
+
+test "however long he's left alone, only the line moves" {
+  tab = open_tab("/?ravine=13")
+  say(tab, "There are exactly 3 sheep!")
+  shown = css(".wings h2, .measures, .script, .cricket, .offer")
+  (texts, stage) = (tab.texts(shown), tab.name_of(css(".stage")))
+  wait(10m)
+  expect tab.texts(shown) == texts and tab.name_of(css(".stage")) == stage
+  expect tab.stored(:local, "progress") is none
+}
+
+test "stars are saved only on crossing, and under the number that's shown" {
+  tab = open_tab("/?ravine=2")
+  say(tab, "There are more clouds than sheep.")
+  tab.click("Ask the cricket")
+  tab.click("Ravines")
+  tab.click("1. Fibber’s Ditch, 0 of 3 stars")
+  wait(1s)
+  say(tab, lie_for_3)
+  expect tab.stored(:local, "progress") is none
+  say(tab, lie_for_2)
+  expect tab.stored(:local, "progress") == `{"best":[[1,3]]}`
+  tab.back()
+  tab.click("Ask the cricket")
+  cross(tab, story.levels[1].ravine.puzzle)
+  expect tab.stored(:local, "progress") == `{"best":[[1,3],[2,2]]}`
+}

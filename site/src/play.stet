@@ -4,7 +4,7 @@ import ./attempt { Attempt, Turn }
 import ./hint { Hint, hint_for }
 import ./level { Level }
 import ./line
-import ./progress { Award }
+import ./progress { Award, Progress }
 import ./road
 import ./solver { is_solvable_within }
 
@@ -70,6 +70,21 @@ pub fn Play.award(self) -> Award? {
   }
 
   Award.won_by(@attempt, @had_hint)
+}
+
+pub fn Play.add_stars_to(self, edit progress: Progress) {
+  claim if not @is_across() { identical(progress, old progress) }
+  claim if @award() is some(award) {
+    progress.stars(@number) == max(old progress.stars(@number), award.stars())
+  }
+
+  // No star is ever lost, or given to another ravine.
+  claim progress.stars(@number) >= old progress.stars(@number)
+  claim every other: Int {
+    other == @number or progress.stars(other) == (old progress).stars(other)
+  }
+
+  if @award() is some(award) { progress.record(@number, award.stars()) }
 }
 
 pub fn Play.wind(edit self, distance: Int) {

@@ -32,3 +32,12 @@ test "a line that's wound backward says the card in the spotlight too" {
   play.take_back()
   expect play.current() == 2 and play.attempt == Play(1).attempt
 }
+
+test "stars are added only once he's across" {
+  var play = Play(1), progress = Progress {}
+  play.add_stars_to(edit progress)
+  expect progress.best.is_empty()
+  tell_both_lies(edit play)
+  play.add_stars_to(edit progress)
+  expect progress.best.size == 1 and progress.stars(1) == 3
+}

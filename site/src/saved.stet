@@ -1,6 +1,7 @@
 // What's kept in the browser between visits.
 import storage
-import ./progress { Progress, Stars }
+import ./play { Play }
+import ./progress { Progress }
 
 live progress_slot = storage.slot("progress", Progress {})
 live muted_slot = storage.slot("muted", false)
@@ -8,6 +9,6 @@ live muted_slot = storage.slot("muted", false)
 pub live so_far = @progress_slot.value
 pub live is_muted = @muted_slot.value
 
-pub fn record(number: Int, stars: Stars) { @progress_slot.change(it => it.record(number, stars)) }
+pub fn record(play: Play) { @progress_slot.change(it => play.add_stars_to(edit it)) }
 
 pub fn toggle_sound() { @muted_slot.set(not @is_muted) }
