@@ -1,5 +1,5 @@
 import test_tabs { BrowserTab, css, open_tab, wait }
-import ./playing { cross, lie_for_2, lie_for_3, nose, ravine_name, say }
+import ./playing { cross, in_sight, lie_for_2, lie_for_3, nose, ravine_name, say }
 import ./story
 import ./road
 
@@ -60,9 +60,10 @@ test "a shout scares a crow out of the picture, and taking it back brings the cr
   expect tab.texts(css(".offer.shout .words")) == ["There are exactly 3 sheep!"]
   say(tab, "There are exactly 3 sheep!")
   expect tab.count(css(".crow:not(.flown)")) == 2 and tab.name_of(css(".stage")).contains("2 crows")
+  expect in_sight(tab, ".crow").size == 2
   tab.click("Take back")
   wait(1s)
-  expect tab.count(css(".crow:not(.flown)")) == 3
+  expect tab.count(css(".crow:not(.flown)")) == 3 and in_sight(tab, ".crow").size == 3
 }
 
 test "an address that names no ravine opens the first" {

@@ -1,5 +1,5 @@
 // Helpers for the page tests.
-import test_tabs { BrowserTab, css, wait }
+import test_tabs { BoundingBox, BrowserTab, css, wait }
 import ./puzzle { Puzzle }
 import ./solver
 import ./wording
@@ -11,6 +11,12 @@ pub fn in_spotlight(tab: BrowserTab) -> Text {
 }
 
 pub fn nose(tab: BrowserTab) -> Text { tab.texts(css(".tag")).join("|") }
+
+// The things that match `selector`, leaving out any that's hidden or off the stage.
+pub fn in_sight(tab: BrowserTab, selector: Str) -> List<BoundingBox> {
+  boxes = tab.bounding_boxes(css(".stage, {selector}"))
+  boxes[1..].filter(box => box.overlaps(boxes[0]))
+}
 
 // Winds the line to a card, says it, and lets him finish the sentence.
 pub fn say(tab: BrowserTab, sentence: Str) {

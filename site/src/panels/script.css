@@ -66,8 +66,18 @@ small { color: var(--faded); font-size: 0.85rem; }
 
 @keyframes pop { from { scale: 0.3; opacity: 0; } }
 
-/* A small stage has no room for it there, so it becomes a subtitle. */
+/* A small stage has no room for it there, so it becomes a subtitle. Even on two lines, that has to
+   fit in the 9.5cqw below the sheep. */
 @container (max-width: 540px) {
-  .bubble { inset: auto 0 3%; width: fit-content; max-width: 96%; margin: auto; font-size: 13px; transform-origin: center; }
+  .bubble {
+    inset: auto 0 0.6cqw;
+    width: fit-content;
+    max-width: 96%;
+    margin: auto;
+    padding-block: 0.5cqw;
+    font-size: min(13px, 3.9cqw);
+    transform-origin: center;
+  }
+
   .bubble::after { content: none; }
 }

@@ -1,5 +1,5 @@
 import test_tabs { BoundingBox, BrowserTab, css, open_blank_tab }
-import ../playing { say }
+import ../playing { in_sight, say }
 
 with test_tabs
 
@@ -54,5 +54,48 @@ test "the card that would be said hangs above the button, with the others apart 
     lit = tab.bounding_box(css(".offer[aria-current]"))
     expect (middle(lit) - middle(tab.bounding_box("Say it"))).abs() < 2.0
     expect tab.bounding_boxes(css(".offer")).count(card => card.overlaps(lit)) == 1
+  }
+}
+
+const countable = ".crow, .tree, .sheep, .cloud"
+
+test "the crows go out of sight one by one, and starting over brings them all back" {
+  tab = open_still(15)
+  expect in_sight(tab, ".crow").size == 2
+  say(tab, "There are more sheep than trees!")
+  expect in_sight(tab, ".crow").size == 1
+  say(tab, "My nose is an even number of feet!")
+  expect in_sight(tab, ".crow").size == 0
+  tab.click("Start over")
+  expect in_sight(tab, ".crow").size == 2
+}
+
+// Ravine 408 has five of everything.
+test "on a full stage, each thing is big enough to count, and nothing covers it" {
+  set_time_limit(120s)
+  tab = open_still(408)
+  tab.resize(each(320, 1280), 800)
+  say(tab, "My nose is an odd number of feet.")
+  smallest = tab.bounding_box(css(".stage")).width / 30.0
+  expect in_sight(tab, countable).count(box => min(box.width, box.height) > smallest) == 20
+
+  // Hovering fails the test if the pointer would land on something in front.
+  for n in 1..=5 {
+    tab.hover(css(":nth-child({n} of .sheep)"))
+    for thing in [".crow", ".tree", ".cloud path"] {
+      tab.hover(css(":nth-child({n} of :has(> {thing})) > {thing}"))
+    }
+  }
+}
+
+test "the longest remark hides nothing that has to be counted, on any size of screen" {
+  tab = open_still(4)
+  say(tab, "The sheep and clouds are equal in number.")
+  phones = [(320, 640), (360, 740), (390, 800), (568, 320), (844, 390)]
+  for (width, height) in phones[..] + [(560, 800), (562, 800), (900, 700), (1920, 1080)] {
+    tab.resize(width, height)
+    (bubble, stage) = (tab.bounding_box(css(".bubble")), tab.bounding_box(css(".stage")))
+    expect (width, in_sight(tab, countable).count(box => not box.overlaps(bubble))) == (width, 13)
+    expect bubble.y + bubble.height <= stage.y + stage.height
   }
 }
