@@ -46,10 +46,10 @@ pub fn Sight.reason(self, sentence: Str) -> Text {
   "He could see {@things_in(sentence).map(things => @tally(things)).join(" and ")}."
 }
 
-fn Sight.count(self, things: Str) -> Int { @counts.get(things) else panic("what are {things}?") }
+pub fn Sight.count(self, things: Str) -> Int { @counts.get(things) else panic("what are {things}?") }
 
 // Such as "1 crow" or "3 trees".
-pub fn Sight.tally(self, things: Str) -> Text {
+fn Sight.tally(self, things: Str) -> Text {
   count = @count(things)
   "{count} {if count == 1 { things.strip_suffix("s") else things } else { things }}"
 }
