@@ -1,6 +1,8 @@
+import json
 import test_tabs { BrowserTab, css, open_tab, wait }
 import ./playing { cross, in_sight, lie_for_2, lie_for_3, nose, ravine_name, say }
 import ./story
+import ./progress { Progress }
 import ./road
 
 with test_tabs
@@ -117,4 +119,18 @@ test "stars are saved only on crossing, and under the number that's shown" {
   tab.click("Ask the cricket")
   cross(tab, story.levels[1].ravine.puzzle)
   expect tab.stored(:local, "progress") == `{"best":[[1,3],[2,2]]}`
+}
+
+// The page runs as JavaScript, whose own numbers would round this one.
+test "a link far along the road opens the published ravine, and its stars stay with it" {
+  far_along = 9007199254740993
+  tab = open_tab("/?ravine={far_along}")
+  expect ravine_name(tab) == "9007199254740993. Swindler’s Rift"
+  expect measures(tab) == "Gap 16 ft, Nose 1 ft, Short by 15 ft"
+  expect tab.texts(css(".offer .mark")) == ["8 ft", "3 ft", "1 ft", "7 ft", "3 ft", "2 ft"]
+  cross(tab, road.level_at(far_along).ravine.puzzle)
+  tab.visit("/")
+  for sentence in [lie_for_3, lie_for_2] { say(tab, sentence) }
+  kept = json.decode<Progress>(tab.stored(:local, "progress") else "")
+  expect kept.best.map((ravine, stars) => (ravine, Int(stars))) == [(far_along, 3), (1, 3)]
 }

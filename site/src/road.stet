@@ -16,6 +16,10 @@ const landforms: List<Text> = ["Gorge", "Leap", "Gully", "Chasm", "Drop", "Rift"
 pub fn level_at(number: Int) -> Level {
   require number >= 1
 
+  // He arrives with no previous remark, at a gap that the stage has room for.
+  claim result.ravine.puzzle.scene.previous is none
+  claim result.ravine.puzzle.span <= 20
+
   if number <= story.levels.size { return story.levels[number - 1] }
   Level {
     heading: "Encore: The Open Road",
