@@ -24,6 +24,9 @@ claim never uses Play.start_over except [keyboard.press, Cards]
 claim never uses Play.ask_cricket except [keyboard.press, Cricket]
 claim never uses Play.again except [keyboard.press, CurtainCall, Menu]
 
+// Once the page has loaded, only a new address opens another ravine.
+claim never uses Play.new except [game.play, game.follow_address]
+
 view Page() {
   <div
     id="theater"

@@ -145,7 +145,7 @@ test "the page agrees with a player who goes only by what can be seen" {
   var model = Model { now: look_at(tab) }
   way = model.now.shortest_way() else panic("the ravine that's shown can't be spanned")
 
-  // He wanders first, and speaks often enough to reach dead ends.
+  // He wanders first, and then takes the shortest way.
   var moves: List<Move> = List.filled(6, Move.say) + [:next, :previous, :let_pass, :take_back]
   if may_ask { moves.append([:ask_cricket, :ask_cricket]) }
   var rng = random.new(number)
@@ -165,4 +165,17 @@ test "the page agrees with a player who goes only by what can be seen" {
   stars = 3 - Int(model.earlier.size > way.size) - Int(model.had_hint)
   expect tab.count(css(".awards .won")) == stars
   expect tab.stored(:local, "progress") == "\{\"best\":[[{number},{stars}]]}"
+}
+
+test "the page agrees with that player at a dead end, and on the way out of it" {
+  tab = open_tab("/?ravine=2")
+  tab.press("s")
+  var model = Model { now: look_at(tab) }
+  for _ in 0..4 { model.make(:say, tab) }
+
+  expect model.now.shortest_way() is none
+  for _ in 0..4 {
+    model.make(:ask_cricket, tab)
+    model.make(:take_back, tab)
+  }
 }

@@ -46,7 +46,9 @@ pub fn Sight.reason(self, sentence: Str) -> Text {
   "He could see {@things_in(sentence).map(things => @tally(things)).join(" and ")}."
 }
 
-pub fn Sight.count(self, things: Str) -> Int { @counts.get(things) else panic("what are {things}?") }
+pub fn Sight.count(self, things: Str) -> Int {
+  @counts.get(things) else panic("what are {things}?")
+}
 
 // Such as "1 crow" or "3 trees".
 fn Sight.tally(self, things: Str) -> Text {
