@@ -58,3 +58,15 @@ test "the keys rest while the help is open" {
   tab.press("space")
   expect nose(tab) == "4 ft"
 }
+
+test "taking back when nothing's been said neither holds up the line nor drops a hint" {
+  tab = open_tab("/")
+  wait(3s)
+  tab.press("z")
+  wait(1s)
+  expect in_spotlight(tab) == playing.truth_for_1
+  for key in ["c", "z"] { tab.press(key) }
+  wait(4s)
+  expect in_spotlight(tab) == lie_for_3
+  expect tab.has_text(css(".cricket"), "I shouldn’t encourage you")
+}
