@@ -27,6 +27,7 @@ pub fn shortest_route(puzzle: Puzzle) -> List<Int>? {
   claim terminates
 
   for limit in 0..=puzzle.cards.size {
+    // Every smaller limit has failed, so the first route that's found is a shortest one.
     invariant not is_solvable_within(puzzle, limit - 1)
 
     if route_within(puzzle, limit) is some(route) { return route }
