@@ -28,25 +28,36 @@ Where the brief is silent:
 - He crosses as soon as the nose fits. A nose that's too long doesn't fit.
 - Until he has spoken, any statement about his previous remark is a lie.
 - A dark card is shouted. Once it has been judged, it scares off one crow, if there are any.
-- Crossing wins a star, using the fewest remarks wins another, and doing without a hint wins a third. Starting over doesn't forget a hint, but playing the ravine again does.
+- Crossing wins a star, using the fewest remarks wins another, and doing without a hint wins a third. Starting over doesn't forget a hint, but playing the ravine again does, and so does leaving it or reloading.
+- Time only moves the line. It changes no scene.
+- A number always means the same ravine, since links and saved stars go by it.
+- The picture shows the scene that's judged.
 
 ## What's proved
 
 These hold for every puzzle and every order of play, for calls that return.
 
-- **Speaking** (puzzle.stet). The verdict comes from the scene before the remark. The nose changes as the rules say, so it grows at every lie and never at a truth. Only that card is used up, and the scenery changes only by a shout's crow.
+- **Judging** (statement.stet, meaning.stet). Each statement's verdict matches a separate account of what it means, and verdicts agree with each other: of "more", "fewer" and "equal", say, just one is true. The proof stops short of the card's English.
+- **Speaking** (puzzle.stet). The verdict comes from the scene before the remark. The nose changes as the rules say, so it grows at every lie and never at a truth. Only that card is used up, and the scenery changes only by a shout's crow. Only an exact nose fits.
 - **The past stays put** (attempt.stet). A later remark changes no earlier one. Taking one back, or starting over, restores the puzzle just as it was.
-- **Every ravine can be spanned** (ravine.stet, solver.stet). The solver finds a way across whenever there is one, and there's none shorter. It's run on each puzzle as that becomes a ravine, and an attempt can be made on nothing else.
-- **The cricket's hints are right** (hint.stet). A card that he picks is on a shortest way across. He sends you back only from a dead end, and only as far as is needed.
-- **Recording a result** (progress.stet) keeps the better of the old and new stars, and changes no other ravine's.
+- **Every ravine can be spanned** (ravine.stet, solver.stet, road.stet). The solver always ends, it finds a way across whenever there is one, and there's none shorter. It's run on each puzzle as that becomes a ravine, and an attempt can be made on nothing else. A numbered ravine is at most 20 feet wide, and starts with no previous remark.
+- **The attempt is on the ravine of its number** (play.stet), whatever moves are made.
+- **A move does what it says** (play.stet, line.stet). Speaking says the card in the spotlight, and is refused only if he's across or has no cards. Each step of the line brings the next card, and after the last the first. Which key or button makes which move is only tested.
+- **The cricket's hints are right** (hint.stet, play.stet). He has one until you're across. A card that he picks is on a shortest way across. He sends you back only from a dead end, and only as far as is needed. A hint that's on show is about the present position, and has cost its star.
+- **Stars** (progress.stet, play.stet). They're won just when he's across. The second is missed just when there's a shorter way, and the third just when the cricket has helped on this visit. Adding them keeps the better of the old and new, under that ravine's number, and changes no other's. That the page does save them at each crossing is only tested.
+- **Time changes no scene** (game.stet, app.stet). The line's timer only winds it, which changes nothing else. The compiler checks that the other moves come only from the keyboard's handler and the panels that have their buttons, that only a new address opens a ravine, and that only saved.stet's two functions write to storage. It wouldn't notice a timer that was put inside one of those panels, or one that changed the address.
 
 The types keep two more rules: a length is a whole number that's never negative, and a statement is judged from a `Scene`, which holds nothing about the future.
 
+A `require` or a `where` that the compiler can't prove, such as that a clicked card is on the line, is checked at run time. A failure there undoes that one event.
+
 ## What's only tested
 
-- That each statement is judged as its English words would suggest, and that its evidence is right. The proofs take the judging of a statement as given.
-- That the road's generator finds a ravine. It tries puzzles until the solver accepts one, and is tested on the first 200 numbers and on random ones.
-- The page: that it draws the scene that's judged, that the nose matches the ruler, that a press says the card in the spotlight, and the keys, the hints' words, and the awarding and saving of stars. One test plays the whole story.
+- **A card's words say what's judged,** never refer to the future, and get the right evidence. reader.tests judges a sentence by its English alone. It's compared with the game on all scenery, noses up to 64 feet and every kind of previous remark, and on generated cards.
+- **A number keeps its ravine.** golden/ravines.txt records the story, the road's first 100 and five far along it. If that test fails, mend the code and not the file.
+- **The road's generator finds a ravine.** It tries puzzles until the solver accepts one, and is tested on the first 200 numbers and on random ones.
+- **The picture shows the scene.** Tests count what's in sight, and check that nothing covers it, on phones too. They go by layout and not by pixels, so they'd miss a thing that was transparent or the color of the sky.
+- **The page follows the rules.** audience.tests plays five ravines by what can be seen, against a model that uses none of the game's code. It compares the scene, the spotlight, the transcript, the hints and the saved stars. Other tests cover the ruler, the keys, double presses and several tabs, and one plays the whole story. After every event in them, the ravine has to be the one that the address asks for.
 
 The animations were checked only by eye. The sound's code runs in the tests, but nothing checks how it sounds.
 
@@ -56,7 +67,7 @@ It's all in site/src.
 
 | | |
 |-|-|
-| The rules, with no vars or views | statement, wording, puzzle, solver, ravine, attempt, hint, line, progress |
+| The rules, with no vars or views | statement, meaning, wording, puzzle, solver, ravine, attempt, hint, line, progress, play |
 | The ravines | level, story, road |
 | The state, input and sound | game, saved, keyboard, sound |
 | The views | app, stage/ for the SVG, and panels/ for the HTML around it |
