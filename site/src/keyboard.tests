@@ -70,3 +70,13 @@ test "taking back when nothing's been said neither holds up the line nor drops a
   expect in_spotlight(tab) == lie_for_3
   expect tab.has_text(css(".cricket"), "I shouldn’t encourage you")
 }
+
+test "a quick player who picks another card isn't taken to have pressed twice" {
+  tab = open_tab("/")
+  for key in ["space", "right", "space"] {
+    tab.press(key)
+    wait(150ms)
+  }
+
+  expect nose(tab) == "6 ft"
+}
