@@ -1,5 +1,5 @@
 import json
-import test_tabs { BrowserTab, css, open_tab, wait }
+import test_tabs { BrowserTab, css, open_tab, role, wait }
 import ./playing { cross, in_sight, lie_for_2, lie_for_3, nose, ravine_name, say }
 import ./story
 import ./progress { Progress }
@@ -133,4 +133,41 @@ test "a link far along the road opens the published ravine, and its stars stay w
   for sentence in [lie_for_3, lie_for_2] { say(tab, sentence) }
   kept = json.decode<Progress>(tab.stored(:local, "progress") else "")
   expect kept.best.map((ravine, stars) => (ravine, Int(stars))) == [(far_along, 3), (1, 3)]
+}
+
+// Each makes one of the player's moves, by its key or by a click.
+const other_moves: List<Text> = [
+  "left", "right", "s", "z", "r", "c", "Previous card", "Next card", "Roll", "Take back",
+  "Start over", "Ask the cricket", "a card",
+]
+
+fn screen_after(moves: [Text], pause: Duration, browser: Str) -> Text {
+  tab = open_tab("/?ravine=1", browser: browser)
+  tab.press("s")
+  for move in moves {
+    match move[..] {
+      "a card" => tab.click(css(".offer:not([aria-current])"))
+      label if tab.count(role(:button, label)) == 1 => tab.click(label)
+      key => tab.press(key)
+    }
+
+    wait(pause)
+  }
+
+  wait(1s)
+  tab.screen()
+}
+
+fn expect_haste_changes_nothing(moves: [Text]) {
+  expect screen_after(moves, 100ms, "hasty") == screen_after(moves, 700ms, "patient")
+}
+
+test "a press that follows any other move counts, however soon after a remark" {
+  set_time_limit(180s)
+  expect_haste_changes_nothing(["space", other_moves[each(0..other_moves.size)], "space"])
+}
+
+test "a press that follows any other move counts, however soon after a crossing" {
+  set_time_limit(120s)
+  expect_haste_changes_nothing(["space", "right", "space", each("z", "r", "Play again"), "space"])
 }
