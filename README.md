@@ -29,6 +29,7 @@ Where the brief is silent:
 - Until he has spoken, any statement about his previous remark is a lie.
 - A dark card is shouted. Once it has been judged, it scares off one crow, if there are any.
 - Crossing wins a star, using the fewest remarks wins another, and doing without a hint wins a third. Starting over doesn't forget a hint, but playing the ravine again does, and so does leaving it or reloading.
+- Two presses of the main button within half a second count as one, unless another move comes between them.
 - Time only moves the line. It changes no scene.
 - A number always means the same ravine, since links and saved stars go by it.
 - The picture shows the scene that's judged.
@@ -42,7 +43,7 @@ These hold for every puzzle and every order of play, for calls that return.
 - **The past stays put** (attempt.stet). A later remark changes no earlier one. Taking one back, or starting over, restores the puzzle just as it was.
 - **Every ravine can be spanned** (ravine.stet, solver.stet, road.stet). The solver always ends, it finds a way across whenever there is one, and there's none shorter. It's run on each puzzle as that becomes a ravine, and an attempt can be made on nothing else. A numbered ravine is at most 20 feet wide, and starts with no previous remark.
 - **The attempt is on the ravine of its number** (play.stet), whatever moves are made.
-- **A move does what it says** (play.stet, line.stet). Speaking says the card in the spotlight, and is refused only if he's across or has no cards. Each step of the line brings the next card, and after the last the first. Which key or button makes which move is only tested.
+- **A move does what it says** (play.stet, line.stet). Speaking says the card in the spotlight, unless he's across or has no cards. Each step of the line brings the next card, and after the last the first. Which key or button makes which move is only tested, and so is which presses are dropped as doubles.
 - **The cricket's hints are right** (hint.stet, play.stet). He has one until you're across. A card that he picks is on a shortest way across. He sends you back only from a dead end, and only as far as is needed. A hint that's on show is about the present position, and has cost its star.
 - **Stars** (progress.stet, play.stet). They're won just when he's across. The second is missed just when there's a shorter way, and the third just when the cricket has helped on this visit. Adding them keeps the better of the old and new, under that ravine's number, and changes no other's. That the page does save them at each crossing is only tested.
 - **Time changes no scene** (game.stet, app.stet). The line's timer only winds it, which changes nothing else. The compiler checks that the other moves come only from the keyboard's handler and the panels that have their buttons, that only a new address opens a ravine, and that only saved.stet's two functions write to storage. It wouldn't notice a timer that was put inside one of those panels, or one that changed the address.

@@ -50,7 +50,7 @@ task follow_address {
 
 pub fn begin() {
   @play = @play.again()
-  release_line()
+  finish_move()
 }
 
 pub fn open(chosen: Leaflet) { @leaflet = chosen }
@@ -68,7 +68,8 @@ pub fn go_on() {
   draw_breath()
 }
 
-// The main button does nothing while this runs, so a double click counts as one press.
+// The main button does nothing while this runs, so a double click counts as one press. Any other
+// move cuts it short, since the press after that is meant.
 action draw_breath() {
   restart if running
 
@@ -85,16 +86,23 @@ task roll_line {
   claim Play.new never called
 
   await sleep(time_in_spotlight)
-  wind(1)
+  @play.wind(1)
 }
 
 pub fn stop_or_roll() {
   @motion = if @is_stopped { :rolling } else { :stopped }
+  finish_move()
 }
 
-pub fn wind(distance: Int) { @play.wind(distance) }
+pub fn wind(distance: Int) {
+  @play.wind(distance)
+  finish_move()
+}
 
-pub fn bring_to_spotlight(index: Int) { @play.bring_to_spotlight(index) }
+pub fn bring_to_spotlight(index: Int) {
+  @play.bring_to_spotlight(index)
+  finish_move()
+}
 
 pub fn speak() {
   // A press doesn't first move the line to another card.
@@ -110,17 +118,24 @@ pub fn speak() {
 
 pub fn take_back() {
   @play.take_back()
-  release_line()
+  finish_move()
 }
 
 pub fn start_over() {
   @play.start_over()
-  release_line()
+  finish_move()
 }
 
 pub fn ask_cricket() {
   @play.ask_cricket()
   if @shown_hint is some(:say(_)) and @motion == :rolling { @motion = :waiting_on_hint }
+  finish_move()
+}
+
+// This follows each of the player's moves, apart from the main button's.
+fn finish_move() {
+  draw_breath.stop()
+  release_line()
 }
 
 // A line that was waiting on a hint rolls on once the hint has gone.
