@@ -171,3 +171,11 @@ test "a press that follows any other move counts, however soon after a crossing"
   set_time_limit(120s)
   expect_haste_changes_nothing(["space", "right", "space", each("z", "r", "Play again"), "space"])
 }
+
+test "the road goes on from the last ravine that has a number" {
+  last = Int.max_value() - 1
+  tab = open_tab("/?ravine={last}")
+  cross(tab, road.level_at(last).ravine.puzzle)
+  tab.click("Next ravine")
+  expect (tab.address(), ravine_name(tab)) == ("/?ravine=21", "21. Showman’s Gorge")
+}
