@@ -1,3 +1,4 @@
+import router
 import ./game
 import ./keyboard
 import ./panels/cards { Cards }
@@ -26,6 +27,11 @@ claim never uses Play.again except [keyboard.press, CurtainCall, Menu]
 
 // Once the page has loaded, only a new address opens another ravine.
 claim never uses Play.new except [game.play, game.follow_address]
+
+// The page changes its address only through go_to, which takes the number of a ravine.
+claim never uses Nav except [game.go_to]
+claim never uses router.step
+claim never uses router.return_to
 
 view Page() {
   <div

@@ -1,6 +1,7 @@
 // The page's state: the play in progress, and the address, timers and dialogs around it.
 import router
 import ./play { Play }
+import ./road { RavineNumber }
 import ./saved
 import ./sound
 import ./story
@@ -35,9 +36,8 @@ pub live award = @play.award()
 pub live is_stopped = @motion != :rolling
 pub live is_rolling = not @is_stopped and not @is_across and @cards.size > 1 and @leaflet is none
 
-fn number_in_address() -> Int? {
-  asked = try (try router.query("ravine")).to_int()
-  if 1 <= asked < Int.max_value() { asked } else { none }
+fn number_in_address() -> RavineNumber? {
+  RavineNumber.of(try (try router.query("ravine")).to_int())
 }
 
 task follow_address {
@@ -57,7 +57,7 @@ pub fn open(chosen: Leaflet) { @leaflet = chosen }
 
 pub fn close_leaflet() { @leaflet = none }
 
-pub fn go_to(chosen: Int) {
+pub fn go_to(chosen: RavineNumber) {
   close_leaflet()
   if chosen != @number { router.push("?ravine={chosen}") } else if @is_across { begin() }
 }

@@ -7,6 +7,9 @@ import ./ravine { Ravine }
 import ./statement { Kind, Scene, Statement, most_of_a_kind }
 import ./story
 
+// The numbers that an address can give. The page goes to no other.
+pub type RavineNumber = Int where 1 <= it < Int.max_value()
+
 const owners: List<Text> = [
   "Flatterer’s", "Swindler’s", "Fox’s", "Cat’s", "Truant’s", "Showman’s", "Donkey’s", "Angler’s",
 ]
