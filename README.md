@@ -32,6 +32,7 @@ Where the brief is silent:
 - Two presses of the main button within half a second count as one, unless another move comes between them.
 - Time only moves the line. It changes no scene.
 - A number always means the same ravine, since links and saved stars go by it.
+- After ravine 2⁶³ − 2, the road comes round to 21.
 - The picture shows the scene that's judged.
 
 ## What's proved

@@ -14,7 +14,7 @@ pub type Leaflet = playbill | help
 type Motion = rolling | stopped | waiting_on_hint
 
 // This is read just once, or the page would leave a ravine as soon as it was crossed.
-var resumed = saved.so_far.first_uncrossed()
+var resumed: RavineNumber = saved.so_far.first_uncrossed()
 live addressed = number_in_address() else @resumed
 
 var play = Play(@addressed)
@@ -64,7 +64,7 @@ pub fn go_to(chosen: RavineNumber) {
 
 pub fn go_on() {
   if draw_breath.running { return }
-  go_to(@number + 1)
+  go_to(road.number_after(@number))
   draw_breath()
 }
 

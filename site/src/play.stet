@@ -5,11 +5,11 @@ import ./hint { Hint, hint_for }
 import ./level { Level }
 import ./line
 import ./progress { Award, Progress }
-import ./road
+import ./road { RavineNumber }
 import ./solver { is_solvable_within }
 
 pub type Play {
-  pub readonly number: Int,
+  pub readonly number: RavineNumber,
   pub readonly level: Level,
   pub readonly attempt: Attempt,
   pub readonly steps: Int = 0,
@@ -17,7 +17,7 @@ pub type Play {
   had_hint: Bool = false,
 }
   // The attempt is on the ravine that has this number.
-  claim @number >= 1 and @level == road.level_at(@number) and @attempt.ravine == @level.ravine
+  claim @level == road.level_at(@number) and @attempt.ravine == @level.ravine
   // A hint that's on show is never stale, and has been paid for.
   claim if @shown_hint is some(hint) {
     @had_hint and not @attempt.now.is_spanned() and hint == hint_for(@attempt)
@@ -26,8 +26,7 @@ pub type Play {
   claim every method { @number == old @number }
   claim every method except [ask_cricket] { @had_hint == old @had_hint }
 
-pub fn Play.new(number: Int) -> Play {
-  require number >= 1
+pub fn Play.new(number: RavineNumber) -> Play {
   claim result.number == number and result.is_fresh()
 
   level = road.level_at(number)

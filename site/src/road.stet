@@ -33,6 +33,16 @@ pub fn level_at(number: Int) -> Level {
   }
 }
 
+// Where the numbers run out, the open road comes round to its start.
+pub fn number_after(number: RavineNumber) -> RavineNumber {
+  claim if RavineNumber.of(number + 1) is some(next) { result == next }
+
+  // He's never sent back into the story, or over the same ravine again.
+  claim result != number and (result > number or result > story.levels.size)
+
+  RavineNumber.of(number + 1) else story.levels.size + 1
+}
+
 // Tries puzzles until one fits the stage and takes some thought.
 fn invent_ravine(seed: Int) -> Ravine {
   var rng = random.new(seed)
