@@ -1,8 +1,16 @@
 // Helpers for the page tests.
-import test_tabs { BoundingBox, BrowserTab, css, wait }
+import test_tabs { BoundingBox, BrowserTab, css, open_blank_tab, wait }
 import ./puzzle { Puzzle }
 import ./solver
 import ./wording
+
+// With motion turned off, everything can be measured where it comes to rest.
+pub fn open_still(number: Int) -> BrowserTab {
+  tab = open_blank_tab()
+  tab.set_reduced_motion(true)
+  tab.visit("/?ravine={number}")
+  tab
+}
 
 pub fn ravine_name(tab: BrowserTab) -> Text { tab.texts(css(".wings h2")).join("|") }
 

@@ -1,15 +1,7 @@
-import test_tabs { BoundingBox, BrowserTab, css, open_blank_tab }
-import ../playing { in_sight, say }
+import test_tabs { BoundingBox, BrowserTab, css }
+import ../playing { in_sight, open_still, say }
 
 with test_tabs
-
-// With motion turned off, everything can be measured where it comes to rest.
-fn open_still(number: Int) -> BrowserTab {
-  tab = open_blank_tab()
-  tab.set_reduced_motion(true)
-  tab.visit("/?ravine={number}")
-  tab
-}
 
 fn middle(box: BoundingBox) -> F64 { box.x + box.width / 2.0 }
 
