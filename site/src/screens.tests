@@ -20,3 +20,18 @@ test "the cricket's longest advice leaves room to read the first remark" {
   say(tab, lie_for_3)
   expect holds(tab.bounding_box(css(".script")), tab.bounding_box(css(".script li")))
 }
+
+// A test can't enlarge the browser's text, so the longest advice and titles stand in for that.
+test "nothing beside the stage is cut off, and there is room to read any remark whole" {
+  set_time_limit(120s)
+  tab = open_still(each(1, 5, 20, 408, Int.max_value() - 1))
+  for key in ["space", "s", "space"] { tab.press(key) }
+  for (width, height) in [(900, 700), (960, 600), (1024, 768), (1366, 650), (1920, 1080)] {
+    tab.resize(width, height)
+    (wings, script) = (tab.bounding_box(css(".wings")), tab.bounding_box(css(".script")))
+    parts = tab.bounding_boxes(css(".wings > *, .wings h2, .cricket > *"))
+    remarks = tab.bounding_boxes(css(".script li"))
+    expect (width, parts.all(part => holds(wings, part))) == (width, true)
+    expect (width, remarks.all(remark => remark.height <= script.height)) == (width, true)
+  }
+}
