@@ -1,7 +1,7 @@
 /* The stage takes whatever height the header and the cards leave, and keeps its shape. */
 .theater {
   --stage-width: clamp(640px, (100dvh - 310px) * 1000 / 540, 1240px);
-  --wing-width: 300px;
+  --wing-width: 18.75rem;
   padding: 0 16px 12px;
   min-height: 100dvh;
   outline: none;
@@ -31,6 +31,7 @@ main {
 
 .proscenium {
   grid-area: stage;
+  align-self: start;
   position: relative;
   container-type: inline-size;
   overflow: clip;
@@ -39,12 +40,11 @@ main {
   box-shadow: 0 10px 40px #0009;
 }
 
-/* The wings are as tall as the stage, however much has been said. */
+/* The wings are as tall as the stage, unless their words need more room than that. */
 .wings {
   grid-area: wing;
   display: flex;
   flex-direction: column;
-  contain: size;
   overflow: clip;
   border-radius: 12px;
   background: var(--panel);

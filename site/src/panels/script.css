@@ -45,7 +45,8 @@
 
 .verdict.true { background: var(--truth); }
 
-.script { flex: 1; min-height: 0; padding: 0 14px; overflow-y: auto; scrollbar-width: thin; outline-offset: -2px; }
+/* Beside the stage it scrolls, however much has been said, and always has room for one remark. */
+.script { flex: 1; contain: size; min-height: 5.75rem; padding: 0 14px; overflow-y: auto; scrollbar-width: thin; outline-offset: -2px; }
 .script p { margin: 12px 0; color: var(--faded); font-style: italic; text-align: center; }
 ol { margin: 0; padding: 0; list-style: none; }
 
@@ -63,6 +64,10 @@ li {
 li + li { border-top: 1px solid #fff1; }
 li > :nth-child(even) { justify-self: end; }
 small { color: var(--faded); font-size: 0.85rem; }
+
+@media (max-width: 899px) {
+  .script { contain: none; min-height: 0; }
+}
 
 @keyframes pop { from { scale: 0.3; opacity: 0; } }
 
