@@ -35,3 +35,9 @@ test "nothing beside the stage is cut off, and there is room to read any remark 
     expect (width, remarks.all(remark => remark.height <= script.height)) == (width, true)
   }
 }
+
+test "a large phone on its side shows the button that says a card" {
+  tab = open_still(1)
+  tab.resize(932, 430)
+  expect bottom(tab.bounding_box("Say it")) <= 430.0
+}
