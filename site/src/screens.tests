@@ -41,3 +41,19 @@ test "a large phone on its side shows the button that says a card" {
   tab.resize(932, 430)
   expect bottom(tab.bounding_box("Say it")) <= 430.0
 }
+
+// Each is tried both ways up. Ravine 20 has the most cards.
+const phones = [(320, 568), (360, 740), (390, 844), (412, 915), (440, 956), (411, 1096)]
+
+test "on any phone, the scene, the spotlight and its button fit on the screen together" {
+  set_time_limit(120s)
+  tab = open_still(20)
+  for (short, long) in phones {
+    for (width, height) in [(short, long), (long, short)] {
+      tab.resize(width, height)
+      needed = tab.bounding_boxes(css(".stage, .offer[aria-current], .say"))
+      top = needed.map(box => box.y).min() else panic("nothing is shown")
+      expect (width, needed.count(box => bottom(box) - top <= F64(height))) == (width, 3)
+    }
+  }
+}
