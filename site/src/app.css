@@ -53,7 +53,8 @@ main {
 
 .pit { grid-area: pit; }
 
-@media (max-width: 899px) {
+/* A small screen is one that's narrow or short. The panels' style sheets make the same test. */
+@media (max-width: 899px), (max-height: 500px) {
   .theater { max-width: 720px; margin: auto; padding-inline: 8px; }
   header { height: 48px; }
   main { grid-template: "title" "stage" "measures" "pit" / minmax(0, 1fr); }
@@ -62,7 +63,7 @@ main {
 }
 
 /* A phone on its side has the cards next to the stage. */
-@media (max-width: 899px) and (max-height: 500px) and (orientation: landscape) {
-  .theater { max-width: none; }
+@media (max-height: 500px) and (orientation: landscape) {
+  .theater { max-width: 1100px; }
   main { grid-template: "title pit" "stage pit" "measures pit" 1fr / 1fr 1fr; align-items: start; gap: 6px 12px; }
 }

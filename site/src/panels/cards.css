@@ -93,8 +93,8 @@
 @keyframes burn { to { scale: 0 1; } }
 @keyframes swing { 0% { rotate: 4deg; } 40% { rotate: -2.5deg; } 75% { rotate: 1deg; } }
 
-/* On a narrow screen the line runs upward, so that every card can still be read at once. */
-@media (max-width: 899px) {
+/* On a small screen the line runs upward, so that every card can still be read at once. */
+@media (max-width: 899px), (max-height: 500px) {
   .line { --pitch: 40px; height: calc(var(--rows) * var(--pitch)); background: none; }
 
   .offer {

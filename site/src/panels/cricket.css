@@ -13,6 +13,6 @@ p { grid-column: span 2; margin: 0; font-size: 0.98rem; line-height: 1.2; }
 button { justify-self: start; background: #35602b; color: #fff; outline-color: var(--ink); }
 button:hover:enabled { background: #447838; }
 
-@media (max-width: 899px) {
+@media (max-width: 899px), (max-height: 500px) {
   .cricket { border-radius: 10px; }
 }

@@ -8,7 +8,7 @@ dd { margin: 0; font-size: 1.45rem; font-weight: bold; line-height: 1.1; }
 .difference dd { color: var(--gold); }
 .over dd { color: #ff8f80; }
 
-@media (max-width: 899px) {
+@media (max-width: 899px), (max-height: 500px) {
   hgroup { grid-area: title; padding: 0; line-height: 1.2; }
   h2 { font-size: 1.15rem; }
   .measures { grid-area: measures; display: flex; justify-content: space-around; padding: 3px; border-radius: 8px; }

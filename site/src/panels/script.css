@@ -65,7 +65,7 @@ li + li { border-top: 1px solid #fff1; }
 li > :nth-child(even) { justify-self: end; }
 small { color: var(--faded); font-size: 0.85rem; }
 
-@media (max-width: 899px) {
+@media (max-width: 899px), (max-height: 500px) {
   .script { contain: none; min-height: 0; }
 }
 
