@@ -57,3 +57,9 @@ test "on any phone, the scene, the spotlight and its button fit on the screen to
     }
   }
 }
+
+test "a narrow phone shows the length on each card" {
+  tab = open_still(1)
+  tab.resize(280, 653)
+  expect tab.bounding_boxes(css(".mark")).all(mark => mark.x + mark.width <= 280.0)
+}
