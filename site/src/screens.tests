@@ -1,6 +1,7 @@
 // What has to be in sight, on screens of every size.
-import test_tabs { BoundingBox, css }
-import ./playing { lie_for_3, open_still, say }
+import test_tabs { BoundingBox, BrowserTab, css }
+import ./playing { cross, lie_for_3, open_still, say }
+import ./road
 
 with test_tabs
 
@@ -42,8 +43,8 @@ test "a large phone on its side shows the button that says a card" {
   expect bottom(tab.bounding_box("Say it")) <= 430.0
 }
 
-// Each is tried both ways up. Ravine 20 has the most cards.
-const phones = [(320, 568), (360, 740), (390, 844), (412, 915), (440, 956), (411, 1096)]
+// Each is tried both ways up. The narrowest also stands in for a phone whose text is enlarged.
+const phones = [(280, 653), (320, 568), (360, 740), (390, 844), (412, 915), (440, 956), (411, 1096)]
 
 test "on any phone, the scene, the spotlight and its button fit on the screen together" {
   set_time_limit(120s)
@@ -62,4 +63,23 @@ test "a narrow phone shows the length on each card" {
   tab = open_still(1)
   tab.resize(280, 653)
   expect tab.bounding_boxes(css(".mark")).all(mark => mark.x + mark.width <= 280.0)
+}
+
+fn expect_no_spill(tab: BrowserTab) {
+  for (short, long) in phones {
+    for (width, height) in [(short, long), (long, short)] {
+      tab.resize(width, height)
+      parts = tab.bounding_boxes(css("button, h1, h2, dd, .mark, .awards li, .script li"))
+      expect (width, parts.count(box => box.x < 0.0 or box.x + box.width > F64(width)))
+        == (width, 0)
+    }
+  }
+}
+
+test "on any phone, nothing runs off the side, before the crossing or after it" {
+  set_time_limit(120s)
+  tab = open_still(20)
+  expect_no_spill(tab)
+  cross(tab, road.level_at(20).ravine.puzzle)
+  expect_no_spill(tab)
 }
