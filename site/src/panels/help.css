@@ -6,3 +6,8 @@ b { color: var(--gold); }
 @media (max-width: 899px) {
   .help { grid-template-columns: 1fr; }
 }
+
+/* A phone has no keys, but a narrow window may. */
+@media (max-width: 899px) and (pointer: coarse) {
+  .help :global(dl) { display: none; }
+}

@@ -22,6 +22,6 @@ pub view Help() {
         "There’s a star for crossing, one for using the fewest remarks, and one for doing without a hint. Stopping the line and taking remarks back cost nothing."
       </p>
     </div>
-    <shortcuts.Sheet class="wide-only" commands={keyboard.commands}/>
+    <shortcuts.Sheet commands={keyboard.commands}/>
   </div>
 }
