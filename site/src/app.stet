@@ -10,7 +10,10 @@ import ./panels/script { Script, SpeechBubble }
 import ./play { Play }
 import ./progress { Progress }
 import ./saved
+import ./sound { Speaker, WebAudio }
 import ./stage/stage { Stage }
+
+with Speaker = WebAudio {}
 
 // These claims cover every handler and task, including any that's added later.
 

@@ -7,8 +7,10 @@ const lowest_pitch = 196.0
 const major_scale = [0, 2, 4, 5, 7, 9, 11]
 const fanfare = [7, 9, 11, 14, 11, 14]
 
-// A browser allows sound only after a press, so this is made for the first note.
-var audio: AudioContext? = none
+pub port Speaker {
+  // Sets a note to sound. `delay` and `ring` are in seconds.
+  sound_note(frequency: F64, delay: F64, ring: F64)
+}
 
 pub fn play(turn: Turn) {
   after = turn.after()
@@ -26,22 +28,30 @@ fn celebrate() {
   for beat, note in fanfare { strike(note, delay: 1.8 + 0.36 * F64(beat), ring: 0.6) }
 }
 
-// `delay` and `ring` are in seconds.
-fn strike(note: Int, delay: F64, ring: F64) {
-  if @audio is none and window.supports("AudioContext") { @audio = AudioContext() }
-  context = @audio else return
-  start = context.current_time + delay
-  tone = OscillatorNode(context, frequency: pitch(note), type: :triangle)
-  volume = GainNode(context)
-  volume.gain.set_value_at_time(0.14, start)
-  volume.gain.exponential_ramp_to_value_at_time(0.001, start + ring)
-  tone.connect(volume)
-  volume.connect(context.destination)
-  tone.start(start)
-  tone.stop(start + ring)
-}
+fn strike(note: Int, delay: F64, ring: F64) { Speaker.sound_note(pitch(note), delay, ring) }
 
 fn pitch(note: Int) -> F64 {
   semitones = 12 * (note / major_scale.size) + major_scale[note % major_scale.size]
   lowest_pitch * 2.0.pow(F64(semitones) / 12.0)
+}
+
+// A browser allows sound only after a press, so this is made for the first note.
+var audio: AudioContext? = none
+
+pub data WebAudio {}
+
+pub WebAudio is Speaker {
+  fn sound_note(self, frequency: F64, delay: F64, ring: F64) {
+    if sound.audio is none and window.supports("AudioContext") { sound.audio = AudioContext() }
+    context = sound.audio else return
+    start = context.current_time + delay
+    tone = OscillatorNode(context, frequency: frequency, type: :triangle)
+    volume = GainNode(context)
+    volume.gain.set_value_at_time(0.14, start)
+    volume.gain.exponential_ramp_to_value_at_time(0.001, start + ring)
+    tone.connect(volume)
+    volume.connect(context.destination)
+    tone.start(start)
+    tone.stop(start + ring)
+  }
 }
