@@ -10,6 +10,9 @@ const fanfare = [7, 9, 11, 14, 11, 14]
 pub port Speaker {
   // Sets a note to sound. `delay` and `ring` are in seconds.
   sound_note(frequency: F64, delay: F64, ring: F64)
+
+  // Silences the notes that are sounding, and those that are still to come.
+  hush()
 }
 
 pub fn play(turn: Turn) {
@@ -38,20 +41,36 @@ fn pitch(note: Int) -> F64 {
 // A browser allows sound only after a press, so this is made for the first note.
 var audio: AudioContext? = none
 
+// Every note goes through this, so that they can all be cut off at once.
+var output: GainNode? = none
+
 pub data WebAudio {}
 
 pub WebAudio is Speaker {
   fn sound_note(self, frequency: F64, delay: F64, ring: F64) {
     if sound.audio is none and window.supports("AudioContext") { sound.audio = AudioContext() }
     context = sound.audio else return
+    outlet = sound.output else open_output(context)
     start = context.current_time + delay
     tone = OscillatorNode(context, frequency: frequency, type: :triangle)
     volume = GainNode(context)
     volume.gain.set_value_at_time(0.14, start)
     volume.gain.exponential_ramp_to_value_at_time(0.001, start + ring)
     tone.connect(volume)
-    volume.connect(context.destination)
+    volume.connect(outlet)
     tone.start(start)
     tone.stop(start + ring)
   }
+
+  fn hush(self) {
+    if sound.output is some(outlet) { outlet.disconnect() }
+    sound.output = none
+  }
+}
+
+fn open_output(context: AudioContext) -> GainNode {
+  outlet = GainNode(context)
+  outlet.connect(context.destination)
+  @output = outlet
+  outlet
 }

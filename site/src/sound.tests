@@ -5,6 +5,7 @@ type FakeSpeaker {}
 
 FakeSpeaker is Speaker {
   fn sound_note(self, _frequency: F64, _delay: F64, _ring: F64) {}
+  fn hush(self) {}
 }
 
 with test_tabs, Speaker = FakeSpeaker {}
@@ -16,4 +17,13 @@ test "there's a note for each length that the nose passes, and none while the so
   tab.click("Turn sound off")
   say(tab, lie_for_2)
   expect Speaker.sound_note.calls.size == 4
+}
+
+test "turning the sound off cuts short the tune at a crossing" {
+  tab = open_tab("/")
+  for sentence in [lie_for_3, lie_for_2] { say(tab, sentence) }
+  expect Speaker.sound_note.calls.any(call => call.args.delay > 3.0)
+  expect Speaker.hush.calls.is_empty()
+  tab.click("Turn sound off")
+  expect Speaker.hush.calls.size == 1
 }
