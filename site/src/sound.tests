@@ -1,4 +1,4 @@
-import test_tabs { open_tab }
+import test_tabs { open_tab, wait }
 import ./playing { lie_for_2, lie_for_3, say }
 
 type FakeSpeaker {}
@@ -26,4 +26,19 @@ test "turning the sound off cuts short the tune at a crossing" {
   expect Speaker.hush.calls.is_empty()
   tab.click("Turn sound off")
   expect Speaker.hush.calls.size == 1
+}
+
+test "the notes stop each time the sound goes off, wherever that's done, and only then" {
+  tab = open_tab("/?ravine=3")
+  is_done_elsewhere = each(false, true)
+  for round in 1..=3 {
+    notes = Speaker.sound_note.calls.size
+    tab.click("Say it")
+    wait(1s)
+    expect Speaker.sound_note.calls.size > notes and Speaker.hush.calls.size == round - 1
+    if is_done_elsewhere { tab.store(:local, "muted", "true") } else { tab.click("Turn sound off") }
+    wait(100ms)
+    expect Speaker.hush.calls.size == round
+    tab.click("Turn sound on")
+  }
 }
