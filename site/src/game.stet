@@ -3,7 +3,7 @@ import router
 import ./play { Play }
 import ./road { RavineNumber }
 import ./saved
-import ./sound
+import ./sound { Speaker }
 import ./story
 
 pub const time_in_spotlight = 3500ms
@@ -114,6 +114,13 @@ pub fn speak() {
   release_line()
   draw_breath()
   if not saved.is_muted { sound.play(turn) }
+}
+
+// A tune is set going all at once, so it would play on after the sound was turned off.
+task keep_quiet {
+  run while saved.is_muted
+
+  Speaker.hush()
 }
 
 pub fn take_back() {
