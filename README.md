@@ -13,6 +13,16 @@ Twenty ravines lead home, and an endless road of generated ones follows. An addr
 
 It's written in Stet, whose pages are experimental. This one has been tried only in Chromium.
 
+## Questions for the owner
+
+The brief doesn't settle these. Each gives what the game does today, and then the alternative.
+
+1. **Should a hint be remembered?** A player can ask for every card, then reload, leave and come back, or play again, and win "Without a hint" with the same cards. Hints could be saved for each ravine, but then one hint would cost that star for good.
+2. **Should an unfinished attempt be kept?** A reload, Back, or a visit to another ravine loses it without warning. It's at most seven remarks, and could be saved with the stars.
+3. **Should a crossing be final?** Z takes the last remark back even then, though there's no button for that. The stars stay saved. Z could do nothing there.
+4. **Should the address always name the ravine?** `/` opens the first that's still to be crossed, and so does a mistyped link such as `/?ravine=1,883`, without saying so. Copied or reloaded, such an address may open another puzzle. The page could put the right number in it.
+5. **Should the open road's stars be shown?** They're saved, but **Ravines** lists only the story and the road's first uncrossed ravine. It could list those that have been crossed.
+
 ## The rules
 
 From [the brief](SPEC.md):
@@ -43,11 +53,11 @@ These hold for every puzzle and every order of play, for calls that return.
 - **Speaking** (puzzle.stet). The verdict comes from the scene before the remark. The nose changes as the rules say, so it grows at every lie and never at a truth. Only that card is used up, and the scenery changes only by a shout's crow. Only an exact nose fits.
 - **The past stays put** (attempt.stet). A later remark changes no earlier one. Taking one back, or starting over, restores the puzzle just as it was.
 - **Every ravine can be spanned** (ravine.stet, solver.stet, road.stet). The solver always ends, it finds a way across whenever there is one, and there's none shorter. It's run on each puzzle as that becomes a ravine, and an attempt can be made on nothing else. A numbered ravine is at most 20 feet wide, and starts with no previous remark.
-- **The attempt is on the ravine of its number** (play.stet), whatever moves are made.
+- **The attempt is on the ravine of its number** (play.stet), whatever moves are made. The number that follows it is always one that a link can give (road.stet).
 - **A move does what it says** (play.stet, line.stet). Speaking says the card in the spotlight, unless he's across or has no cards. Each step of the line brings the next card, and after the last the first. Which key or button makes which move is only tested, and so is which presses are dropped as doubles.
 - **The cricket's hints are right** (hint.stet, play.stet). He has one until you're across. A card that he picks is on a shortest way across. He sends you back only from a dead end, and only as far as is needed. A hint that's on show is about the present position, and has cost its star.
 - **Stars** (progress.stet, play.stet). They're won just when he's across. The second is missed just when there's a shorter way, and the third just when the cricket has helped on this visit. Adding them keeps the better of the old and new, under that ravine's number, and changes no other's. That the page does save them at each crossing is only tested.
-- **Time changes no scene** (game.stet, app.stet). The line's timer only winds it, which changes nothing else. The compiler checks that the other moves come only from the keyboard's handler and the panels that have their buttons, that only a new address opens a ravine, and that only saved.stet's two functions write to storage. It wouldn't notice a timer that was put inside one of those panels, or one that changed the address.
+- **Time changes no scene** (game.stet, app.stet). The line's timer only winds it, which changes nothing else. The compiler checks that the other moves come only from the keyboard's handler and the panels that have their buttons, that only a new address opens a ravine, that only the keys and the panels that go to a ravine use the router to change the address, and that only saved.stet's two functions write to storage. It wouldn't notice a timer that was put inside one of those panels, or one that called the keyboard's handler. Only tests look for those, by waiting ten minutes with the line rolling and a week with it stopped.
 
 The types keep two more rules: a length is a whole number that's never negative, and a statement is judged from a `Scene`, which holds nothing about the future.
 
@@ -59,9 +69,10 @@ A `require` or a `where` that the compiler can't prove, such as that a clicked c
 - **A number keeps its ravine.** golden/ravines.txt records the story, the road's first 100 and five far along it. If that test fails, mend the code and not the file.
 - **The road's generator finds a ravine.** It tries puzzles until the solver accepts one, and is tested on the first 200 numbers and on random ones.
 - **The picture shows the scene.** Tests count what's in sight, and check that nothing covers it, on phones too. They go by layout and not by pixels, so they'd miss a thing that was transparent or the color of the sky.
-- **The page follows the rules.** audience.tests plays five ravines by what can be seen, against a model that uses none of the game's code. It compares the scene, the spotlight, the transcript, the hints and the saved stars. Other tests cover the ruler, the keys, double presses and several tabs, and one plays the whole story. After every event in them, the ravine has to be the one that the address asks for.
+- **The page follows the rules.** audience.tests plays five ravines by what can be seen, against a model that uses none of the game's code. It compares the scene, the spotlight, the transcript, the hints and the saved stars. Other tests cover the ruler, the keys, quick and double presses and several tabs, and one plays the whole story. After every event in them, the ravine has to be the one that the page reads from the address.
+- **It fits the screen.** On phones from 280 pixels wide, either way up, the scene, the spotlight and **Say it** fit on the screen together, and nothing runs off the side. On larger screens, nothing beside the stage is cut off. Enlarged text was checked only by eye.
 
-The animations were checked only by eye. The sound's code runs in the tests, but nothing checks how it sounds.
+The animations were checked only by eye. Tests check that notes are played, and are stopped when the sound is turned off, but not how they sound.
 
 ## The code
 
