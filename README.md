@@ -4,7 +4,7 @@ A puzzle in a toy theater. A wooden puppet crosses ravines by lying until his no
 
 Statements pass by on a line, and **Say it** (or the space bar) speaks the one in the spotlight. They start with crows and trees, and move on to his own nose and his previous remark, so the order comes to matter. You can stop the line, take a remark back, or ask the cricket for a hint. **How to play** lists the keys.
 
-Twenty ravines lead home, and an endless road of generated ones follows. An address such as `/?ravine=1883` opens the same puzzle for everyone. Your stars are kept in the browser, but an unfinished attempt isn't.
+Twenty ravines lead home, and an endless road of generated ones follows. An address such as `/?ravine=1883` opens the same puzzle for everyone. Your stars are kept in the browser, and so is your place in each ravine.
 
     stet run --watch    # serves the page, and prints its address
     stet test           # runs the tests, for which it needs Chromium
@@ -12,16 +12,6 @@ Twenty ravines lead home, and an endless road of generated ones follows. An addr
     stet release        # writes the site to site/dist
 
 It's written in Stet, whose pages are experimental. This one has been tried only in Chromium.
-
-## Questions for the owner
-
-The brief doesn't settle these. Each gives what the game does today, and then the alternative.
-
-1. **Should a hint be remembered?** A player can ask for every card, then reload, leave and come back, or play again, and win "Without a hint" with the same cards. Hints could be saved for each ravine, but then one hint would cost that star for good.
-2. **Should an unfinished attempt be kept?** A reload, Back, or a visit to another ravine loses it without warning. It's at most seven remarks, and could be saved with the stars.
-3. **Should a crossing be final?** Z takes the last remark back even then, though there's no button for that. The stars stay saved. Z could do nothing there.
-4. **Should the address always name the ravine?** `/` opens the first that's still to be crossed, and so does a mistyped link such as `/?ravine=1,883`, without saying so. Copied or reloaded, such an address may open another puzzle. The page could put the right number in it.
-5. **Should the open road's stars be shown?** They're saved, but **Ravines** lists only the story and the road's first uncrossed ravine. It could list those that have been crossed.
 
 ## The rules
 
@@ -35,15 +25,22 @@ Where the brief is silent:
 
 - A truth takes away its marked length, or the whole nose if that's less.
 - Each card can be said once. One that's allowed to pass comes round again.
-- He crosses as soon as the nose fits. A nose that's too long doesn't fit.
+- He crosses as soon as the nose fits. A nose that's too long doesn't fit. A crossing is final, and can't be taken back.
 - Until he has spoken, any statement about his previous remark is a lie.
 - A dark card is shouted. Once it has been judged, it scares off one crow, if there are any.
-- Crossing wins a star, using the fewest remarks wins another, and doing without a hint wins a third. Starting over doesn't forget a hint, but playing the ravine again does, and so does leaving it or reloading.
+- Crossing wins a star, using the fewest remarks wins another, and doing without a hint wins a third.
+- A hint belongs to the attempt, which then never wins the third star. Reloading, leaving and starting over don't forget it. Crossing ends the attempt, so the next one starts fresh.
+- An unfinished attempt is kept for each ravine. Coming back gives just the position that saying the same cards from the start gives, with the first card that's left in the spotlight, no hint on show and no sound.
+- Each tab plays its own attempt. The one that last said, took back, started over or asked is kept.
+- A kept attempt that can't be read or replayed is dropped. Nothing that's kept wins a star without a crossing, or loses one. If the browser can't save, the game still plays.
 - Two presses of the main button within half a second count as one, unless another move comes between them.
 - Time only moves the line. It changes no scene.
 - A number always means the same ravine, since links and saved stars go by it.
+- The address always names the ravine. One that doesn't opens the first uncrossed ravine, and is replaced. If it gave a ravine that isn't valid, the page says so until the next move.
+- **Ravines** lists the story, and then the road's crossed ravines and its first uncrossed one, in order of number. Its total counts only the story.
 - After ravine 2⁶³ − 2, the road comes round to 21.
 - The picture shows the scene that's judged.
+- At 375×667, 844×390, 900×700, 960×600 and 1024×600, a ravine opens with the scene, the spotlight, **Say it** and **Stop** wholly on the screen. The cricket's words never move those buttons.
 
 ## What's proved
 
