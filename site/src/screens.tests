@@ -83,3 +83,9 @@ test "on any phone, nothing runs off the side, before the crossing or after it" 
   cross(tab, road.level_at(20).ravine.puzzle)
   expect_no_spill(tab)
 }
+
+test "on a small phone, the longest line can be stopped without scrolling" {
+  tab = open_still(20)
+  tab.resize(375, 667)
+  expect bottom(tab.bounding_box("Stop")) <= 667.0
+}
