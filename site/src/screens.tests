@@ -89,3 +89,19 @@ test "on a small phone, the longest line can be stopped without scrolling" {
   tab.resize(375, 667)
   expect bottom(tab.bounding_box("Stop")) <= 667.0
 }
+
+const promised_screens = [(375, 667), (844, 390), (900, 700), (960, 600), (1024, 600)]
+
+// The road's ravines differ in layout only by their titles, and the last has the longest number.
+test "every ravine opens with the scene, the spotlight, Say it and Stop wholly on the screen" {
+  set_time_limit(120s)
+  (width, height) = promised_screens[each(0..promised_screens.size)]
+  screen = BoundingBox { x: 0.0, y: 0.0, width: F64(width), height: F64(height) }
+  tab = open_still(1)
+  tab.resize(width, height)
+  for number in List.filled_by(21, i => i + 1) + [Int.max_value() - 1] {
+    tab.visit("/?ravine={number}")
+    needed = tab.bounding_boxes(css(".stage, .offer[aria-current], .say, .stop"))
+    expect (width, number, needed.count(box => holds(screen, box))) == (width, number, 4)
+  }
+}
