@@ -53,6 +53,12 @@ main {
 
 .pit { grid-area: pit; }
 
+/* A low window has a smaller stage, and wider wings whose words take fewer lines. */
+@media (max-height: 660px) {
+  .theater { --stage-width: max(560px, (100dvh - 300px) * 1000 / 540); --wing-width: 21rem; }
+  header { height: 48px; }
+}
+
 /* A small screen is one that's narrow or short. The panels' style sheets make the same test. */
 @media (max-width: 899px), (max-height: 500px) {
   .theater { max-width: 720px; margin: auto; padding-inline: 8px; }

@@ -1,5 +1,5 @@
 // What has to be in sight, on screens of every size.
-import test_tabs { BoundingBox, BrowserTab, css }
+import test_tabs { BoundingBox, BrowserTab, css, open_blank_tab }
 import ./playing { cross, lie_for_3, open_still, say }
 import ./road
 
@@ -97,7 +97,9 @@ test "every ravine opens with the scene, the spotlight, Say it and Stop wholly o
   set_time_limit(120s)
   (width, height) = promised_screens[each(0..promised_screens.size)]
   screen = BoundingBox { x: 0.0, y: 0.0, width: F64(width), height: F64(height) }
-  tab = open_still(1)
+  tab = open_blank_tab()
+  tab.add_touch_screen()  // This makes the buttons larger.
+  tab.set_reduced_motion(true)
   tab.resize(width, height)
   for number in List.filled_by(21, i => i + 1) + [Int.max_value() - 1] {
     tab.visit("/?ravine={number}")

@@ -95,7 +95,7 @@
 
 /* On a small screen the line runs upward, so that every card can still be read at once. */
 @media (max-width: 899px), (max-height: 500px) {
-  .line { --pitch: clamp(37px, 13vh, 40px); height: calc(var(--rows) * var(--pitch)); background: none; }
+  .line { --pitch: clamp(37px, 5.5vh, 40px); height: calc(var(--rows) * var(--pitch)); background: none; }
 
   .offer {
     top: calc(50% - 17px + (var(--passed) - (var(--size) - 1) / 2) * var(--pitch));
@@ -116,8 +116,11 @@
   .offer[aria-current] { scale: 1; }
   .mark { padding: 3px 8px; font-size: 1rem; }
   .fuse { bottom: 1px; }
-  .controls { display: flex; flex-wrap: wrap; justify-content: space-between; column-gap: 6px; }
+  .controls { display: flex; flex-wrap: wrap; column-gap: 6px; }
   .stop { min-width: 4.4em; }
   .stop, .undoing button { padding-inline: 7px; }
-  .say { order: -1; width: 100%; }
+
+  /* Say it shares a row with Stop, so that both are in reach. */
+  .controls .say { flex: 1; min-width: fit-content; padding-inline: 8px; }
+  .undoing { justify-content: end; width: 100%; }
 }

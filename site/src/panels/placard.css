@@ -8,10 +8,15 @@ dd { margin: 0; font-size: 1.45rem; font-weight: bold; line-height: 1.1; }
 .difference dd { color: var(--gold); }
 .over dd { color: #ff8f80; }
 
-@media (max-width: 899px), (max-height: 500px) {
-  hgroup { grid-area: title; padding: 0; line-height: 1.2; }
+@media (max-width: 899px), (max-height: 660px) {
+  hgroup { padding-block: 4px; line-height: 1.2; }
   h2 { font-size: 1.15rem; }
-  .measures { grid-area: measures; display: flex; justify-content: space-around; padding: 3px; border-radius: 8px; }
+  .measures { display: flex; justify-content: space-around; padding: 3px; }
   .measures div { display: flex; align-items: baseline; gap: 6px; }
   dd { font-size: 1.2rem; }
+}
+
+@media (max-width: 899px), (max-height: 500px) {
+  hgroup { grid-area: title; padding: 0; }
+  .measures { grid-area: measures; border-radius: 8px; }
 }
