@@ -107,3 +107,11 @@ test "every ravine opens with the scene, the spotlight, Say it and Stop wholly o
     expect (width, number, needed.count(box => holds(screen, box))) == (width, number, 4)
   }
 }
+
+test "a hint doesn't move Say it, though it's shorter than the cricket's welcome" {
+  tab = open_still(1)
+  tab.resize(900, 700)
+  before = tab.bounding_box("Say it")
+  tab.press("c")
+  expect tab.bounding_box("Say it") == before
+}
