@@ -115,3 +115,31 @@ test "a hint doesn't move Say it, though it's shorter than the cricket's welcome
   tab.press("c")
   expect tab.bounding_box("Say it") == before
 }
+
+// The page's height is compared too, since a page that's scrolled to its end moves as it shrinks.
+test "nothing that the cricket says moves the buttons, on any screen" {
+  set_time_limit(120s)
+  screens = promised_screens[..] + [(280, 653), (1280, 800)]
+  (width, height) = screens[each(0..screens.size)]
+  tab = open_still(1)
+  tab.resize(width, height)
+  (buttons, page) = (css(".say, .stop"), css("body"))
+  for number in [1, 20] {
+    tab.visit("/?ravine={number}")
+    at_first = tab.bounding_boxes(buttons)
+    expect at_first.size == 2
+
+    // He's asked at the start, at a dead end, and when the cards have run out.
+    tab.press("s")
+    for keys in ["", "right space right space", "right space ".repeat(5)] {
+      for key in keys.words() { tab.press(key.utf8_lossy()) }
+      page_before = tab.bounding_box(page)
+      expect (number, tab.bounding_boxes(buttons)) == (number, at_first)
+      tab.press("c")
+      expect (number, tab.bounding_boxes(buttons)) == (number, at_first)
+      expect (number, tab.bounding_box(page)) == (number, page_before)
+    }
+
+    expect tab.has_text(css(".cricket"), "There’s no way across") and tab.is_disabled("Say it")
+  }
+}
