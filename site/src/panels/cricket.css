@@ -9,7 +9,9 @@
 
 svg { grid-row: span 2; align-self: center; width: 100%; }
 small { align-self: center; color: #6b5644; font-style: italic; }
-p { grid-column: span 2; margin: 0; font-size: 0.98rem; line-height: 1.2; }
+p, .room { grid-area: 1 / 2 / auto / span 2; margin: 0; font-size: 0.98rem; line-height: 1.2; }
+.room { visibility: hidden; }
+.room::before { content: attr(data-words); }
 button { justify-self: start; background: #35602b; color: #fff; outline-color: var(--ink); }
 button:hover:enabled { background: #447838; }
 

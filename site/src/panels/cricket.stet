@@ -1,20 +1,39 @@
 // The cricket, who introduces each ravine and gives hints.
 import ../game
+import ../level { Level }
+import ../puzzle { Card }
 import ../wording
 
+const when_across = "Disgraceful. But I must admit that it’s a fine bridge."
+const when_out_of_cards = "That’s every card, and it doesn’t fit. Take something back."
+
+fn recommend(card: Card) -> Text {
+  "I shouldn’t encourage you, but say “{wording.sentence(card)}”"
+}
+
+fn send_back(count: Int) -> Text {
+  "There’s no way across from here. Take back {count.with_noun("remark", "remarks")}."
+}
+
 live advice = match game.shown_hint {
-  some(:say(index)) => "I shouldn’t encourage you, but say “{wording.sentence(game.cards[index])}”"
-  some(:take_back(count)) =>
-    "There’s no way across from here. Take back {count.with_noun("remark", "remarks")}."
-  none if game.is_across => "Disgraceful. But I must admit that it’s a fine bridge."
-  none if game.cards.is_empty() => "That’s every card, and it doesn’t fit. Take something back."
+  some(:say(index)) => recommend(game.cards[index])
+  some(:take_back(count)) => send_back(count)
+  none if game.is_across => when_across
+  none if game.cards.is_empty() => when_out_of_cards
   none => game.level.advice
+}
+
+// He keeps room for all that he might say at a ravine, so that his words never move anything.
+fn repertoire(level: Level) -> List<Text> {
+  cards = level.ravine.puzzle.cards
+  cards.map(recommend) + [send_back(cards.size), when_across, when_out_of_cards, level.advice]
 }
 
 pub view Cricket() {
   <section class="cricket" aria-label="The cricket">
     <Portrait/>
     <p aria-live="polite">{@advice}</p>
+    for i, words in repertoire(game.level) key i { <span class="room" data-words={words}></span> }
     <button class="small" disabled={game.is_across} on.click={game.ask_cricket()}>
       "Ask the cricket"
     </button>
