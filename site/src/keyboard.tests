@@ -80,3 +80,14 @@ test "a quick player who picks another card isn't taken to have pressed twice" {
 
   expect nose(tab) == "6 ft"
 }
+
+test "once he's across, Z does nothing, and R plays again" {
+  tab = open_tab("/?ravine=1")
+  for key in ["space", "right", "space"] { tab.press(key) }
+  wait(1s)
+  result = tab.screen()
+  tab.press("z")
+  expect tab.screen() == result and nose(tab) == "6 ft" and tab.is_visible("Next ravine")
+  tab.press("r")
+  expect nose(tab) == "1 ft" and tab.count(css(".offer")) == 3
+}

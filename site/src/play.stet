@@ -25,6 +25,10 @@ pub type Play {
   // No move changes the ravine, and only asking the cricket changes whether he has helped.
   claim every method { @number == old @number }
   claim every method except [ask_cricket] { @had_hint == old @had_hint }
+  // A crossing is final.
+  claim every method {
+    if old @attempt.now.is_spanned() { @attempt == old @attempt }
+  }
 
 pub fn Play.new(number: RavineNumber) -> Play {
   claim result.number == number and result.is_fresh()
@@ -122,20 +126,22 @@ pub fn Play.speak(edit self) -> Turn? {
   @attempt.turns.last()
 }
 
-// Unsays the last card, if there is one, and returns it to the spotlight.
+// Unsays the last card, if there is one and he isn't across, and returns it to the spotlight.
 pub fn Play.take_back(edit self) {
-  claim if (old @attempt.turns).last() is some(turn) {
+  claim if not old @is_across() and (old @attempt.turns).last() is some(turn) {
     @attempt.turns + [turn] == old @attempt.turns and @current() == turn.index
   } else {
     identical(self, old self)
   }
 
+  if @is_across() { return }
   @steps = @attempt.turns.last()?.index else return
   @shown_hint = none
   @attempt.take_back()
 }
 
 pub fn Play.start_over(edit self) {
+  require not @is_across()
   claim @attempt.turns.is_empty() and @steps == 0
 
   @shown_hint = none

@@ -6,10 +6,11 @@ fn tell_both_lies(edit play: Play) {
   }
 }
 
-test "once he's across, neither a press nor the cricket can cost him a star" {
+test "once he's across, neither a press, taking back nor the cricket can cost him a star" {
   var play = Play(1)
   tell_both_lies(edit play)
   expect play.speak() is none
+  play.take_back()
   play.ask_cricket()
   expect play.shown_hint is none and play.award()?.stars() == 3
 }
