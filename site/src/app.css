@@ -20,6 +20,16 @@ header {
 
 h1 { margin: 0 auto 0 0; color: var(--gold); font-size: min(1.75rem, 6vw); font-style: italic; }
 
+.notice {
+  margin: 0 auto 0 0;
+  padding: 4px 10px;
+  border-radius: 8px;
+  background: var(--paper);
+  color: var(--ink);
+  font-size: min(1rem, 4.4vw);
+  line-height: 1.15;
+}
+
 main {
   display: grid;
   grid-template:

@@ -31,8 +31,8 @@ claim never uses Play.again except [keyboard.press, CurtainCall, Menu]
 // Once the page has loaded, only a new address opens another ravine.
 claim never uses Play.new except [game.play, game.follow_address]
 
-// The page changes its address only through go_to, which takes the number of a ravine.
-claim never uses Nav except [game.go_to]
+// The page changes its address only in these two, which both give it the number of a ravine.
+claim never uses Nav except [game.go_to, game.complete_address]
 claim never uses router.step
 claim never uses router.return_to
 
@@ -44,7 +44,12 @@ view Page() {
     on.mousedown={keyboard.keep_focus(event)}
     on.keydown={keyboard.press(event)}
   >
-    <header><h1>"A Nose for Bridges"</h1><Menu/></header>
+    <header>
+      // The notice takes the title's place, so that it hides nothing and moves nothing.
+      <h1 class.sr-only={game.is_link_invalid}>"A Nose for Bridges"</h1>
+      if game.is_link_invalid { <p class="notice" role="alert">"That link names no ravine."</p> }
+      <Menu/>
+    </header>
     <main key={game.number} style.--rows={game.level.ravine.puzzle.cards.size}>
       <div class="proscenium">
         <Stage attempt={game.attempt} sky={game.level.sky} is_home={game.is_home}/>

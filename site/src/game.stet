@@ -13,15 +13,15 @@ const time_to_breathe = 500ms
 pub type Leaflet = playbill | help
 type Motion = rolling | stopped | waiting_on_hint
 
-// This is read just once, or the page would leave a ravine as soon as it was crossed.
-var resumed: RavineNumber = saved.so_far.first_uncrossed()
-live addressed = number_in_address() else @resumed
+// An address that names no ravine opens the first uncrossed one, and is then given its number.
+live addressed: RavineNumber = number_in_address() else saved.so_far.first_uncrossed()
 
 var play = Play(@addressed)
+pub var is_link_invalid = false
 pub var leaflet: Leaflet? = none
 var motion = Motion.rolling
 
-tested claim @play.number == @addressed
+tested claim number_in_address() == @play.number
 
 pub live number = @play.number
 pub live level = @play.level
@@ -40,11 +40,19 @@ fn number_in_address() -> RavineNumber? {
   RavineNumber.of(try (try router.query("ravine")).to_int())
 }
 
+task complete_address {
+  run while number_in_address() is none
+
+  @is_link_invalid = router.query("ravine") is not none
+  router.replace("/?ravine={@addressed}")
+}
+
 task follow_address {
   restart on @addressed
 
   if @number == @addressed { return }
   @play = Play(@addressed)
+  @is_link_invalid = false
   release_line()
 }
 
@@ -59,6 +67,7 @@ pub fn close_leaflet() { @leaflet = none }
 
 pub fn go_to(chosen: RavineNumber) {
   close_leaflet()
+  @is_link_invalid = false
   if chosen != @number { router.push("?ravine={chosen}") } else if @is_across { begin() }
 }
 
@@ -111,6 +120,7 @@ pub fn speak() {
   if draw_breath.running { return }
   turn = @play.speak() else return
   if @is_across { saved.record(@play) }
+  @is_link_invalid = false
   release_line()
   draw_breath()
   if not saved.is_muted { sound.play(turn) }
@@ -142,6 +152,7 @@ pub fn ask_cricket() {
 // This follows each of the player's moves, apart from the main button's.
 fn finish_move() {
   draw_breath.stop()
+  @is_link_invalid = false
   release_line()
 }
 

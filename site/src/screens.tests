@@ -143,3 +143,19 @@ test "nothing that the cricket says moves the buttons, on any screen" {
     expect tab.has_text(css(".cricket"), "There’s no way across") and tab.is_disabled("Say it")
   }
 }
+
+test "the notice of a bad link is in sight, and neither covers nor moves anything" {
+  set_time_limit(120s)
+  tab = open_still(1)
+  for (width, height) in promised_screens[..] + [(280, 653)] {
+    tab.resize(width, height)
+    tab.visit("/?ravine=")
+    (notice, header) = (tab.bounding_box(css(".notice")), tab.bounding_box(css("header")))
+    others = css("header button, main, .say, .stop")
+    before = tab.bounding_boxes(others)
+    expect (width, header.y, holds(header, notice)) == (width, 0.0, true)
+    expect (width, before.count(box => box.overlaps(notice))) == (width, 0)
+    tab.press("right")
+    expect (width, tab.bounding_boxes(others)) == (width, before)
+  }
+}

@@ -32,7 +32,7 @@ test "the next visit opens at the first ravine that's still to be crossed" {
   tab = open_tab("/")
   for sentence in [lie_for_3, lie_for_2] { say(tab, sentence) }
   expect ravine_name(tab) == "1. Fibber’s Ditch"
-  tab.reload()
+  tab.visit("/")
   expect ravine_name(tab) == "2. Honest Hollow"
 }
 
