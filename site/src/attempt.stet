@@ -67,6 +67,34 @@ pub fn Attempt.start_over(edit self) {
   @now = @ravine.puzzle
 }
 
+// The cards that he has said, each by its index among those that were left at that point.
+pub fn Attempt.route(self) -> List<Int> { @turns.map(turn => turn.index) }
+
+// Says a route's cards from the ravine's start. Returns none if one of them can't be said.
+pub fn Attempt.replay(ravine: Ravine, route: [Int]) -> Attempt? {
+  claim if result is some(attempt) { attempt.ravine == ravine and attempt.route() == route }
+
+  // Any attempt is given back by its own route, with every turn as it was.
+  claim every played: Attempt {
+    if played.ravine == ravine and played.route() == route { result == played }
+  }
+
+  var attempt = Attempt(ravine)
+  for said, index in route {
+    invariant attempt.ravine == ravine and attempt.route() == route[..said]
+    invariant every played: Attempt {
+      if played.ravine == ravine and played.route() == route {
+        attempt.turns == played.turns[..said]
+      }
+    }
+
+    if not attempt.now.can_say(index) { return none }
+    attempt.say(index)
+  }
+
+  attempt
+}
+
 // Once he's across, his remarks from any turn onward are a way across from there.
 pub proof fn shows_a_way(attempt: Attempt, from: Int) {
   require attempt.now.is_spanned() and 0 <= from < attempt.turns.size

@@ -1,5 +1,6 @@
-// One visit to a ravine: its number, the attempt on it, the line of cards and the cricket's help.
+// The play at a ravine: its number, the attempt on it, the line of cards and the cricket's help.
 // They're one value so that no handler can put them out of step.
+import json { Json }
 import ./attempt { Attempt, Turn }
 import ./hint { Hint, hint_for }
 import ./level { Level }
@@ -37,8 +38,44 @@ pub fn Play.new(number: RavineNumber) -> Play {
   Play { number, level, attempt: Attempt(level.ravine) }
 }
 
-// A new visit to the same ravine, which forgets any hint.
+// What's kept of an unfinished attempt. The position isn't, since replaying the route gives it.
+pub data Bookmark { route: List<Int>, had_hint: Bool }
+pub Bookmark is Json { is_saved = true }
+
+// Crossing ends the attempt, so there's then nothing to keep.
+pub fn Play.bookmark(self) -> Bookmark? {
+  claim (result is none) == @is_across()
+
+  if @is_across() { return none }
+  Bookmark { route: @attempt.route(), had_hint: @had_hint }
+}
+
+// Opens a ravine where a bookmark left it, or fresh if that's no unfinished attempt on it.
+pub fn Play.resume(number: RavineNumber, bookmark: Bookmark?) -> Play {
+  claim result.number == number and result.steps == 0 and result.shown_hint is none
+  claim result.bookmark() == bookmark or result.is_fresh()
+
+  // Whatever was kept, it wins nothing until he crosses.
+  claim result.award() is none
+
+  fresh = Play(number)
+  kept = bookmark else return fresh
+  attempt = Attempt.replay(fresh.level.ravine, kept.route) else return fresh
+  if attempt.now.is_spanned() { return fresh }
+  Play { ..fresh, attempt, had_hint: kept.had_hint }
+}
+
+// Leaving and coming back changes nothing about an unfinished attempt, and doesn't forget its hint.
+pub proof fn comes_back_as_left(left: Play) {
+  require not left.is_across()
+
+  spec back = Play.resume(left.number, left.bookmark())
+  claim back.attempt == left.attempt and back.had_hint == left.had_hint
+}
+
+// A new attempt on the same ravine. It has had no hint, so it can only follow a crossing.
 pub fn Play.again(self) -> Play {
+  require @is_across()
   claim result.number == @number and result.is_fresh()
 
   Play { number: @number, level: @level, attempt: Attempt(@level.ravine) }

@@ -42,3 +42,24 @@ test "stars are added only once he's across" {
   play.add_stars_to(edit progress)
   expect progress.best.size == 1 and progress.stars(1) == 3
 }
+
+test "a bookmark brings back the remarks and the hint, but not the line or the cricket's words" {
+  var left = Play(13)
+  left.wind(1)
+  _ = left.speak()
+  left.ask_cricket()
+  left.wind(1)
+  expect json.encode(left.bookmark()) == `{"route":[1],"had_hint":true}`
+  var back = Play.resume(13, left.bookmark())
+  expect back.attempt == left.attempt and back.current() == 0 and back.shown_hint is none
+  _ = back.speak()
+  expect back.award()?.stars() == 2 and back.bookmark() is none
+}
+
+// The last two reach the far side, and so aren't unfinished.
+test "a bookmark that's no unfinished attempt opens the ravine fresh" {
+  routes: List<List<Int>> = [[3], [-1], [1, 2], [1, 0, 0, 0], [0, 1], [0, 1, 0]]
+  for route in routes {
+    expect Play.resume(1, Bookmark { route, had_hint: true }) == Play(1)
+  }
+}

@@ -1,0 +1,54 @@
+// The address always names the ravine.
+import test_tabs { css, open_tab, wait }
+import ./playing { lie_for_2, lie_for_3, nose, ravine_name, say }
+
+with test_tabs
+
+const notice = "That link names no ravine."
+
+test "the address is given the ravine's number, with no extra step for Back" {
+  tab = open_tab("/")
+  expect tab.address() == "/?ravine=1" and not tab.is_visible(notice)
+  for sentence in [lie_for_3, lie_for_2] { say(tab, sentence) }
+  tab.press("z")
+  expect nose(tab) == "6 ft" and tab.count(css(".awards .won")) == 3
+  tab.reload()
+  expect ravine_name(tab) == "1. Fibber’s Ditch" and nose(tab) == "1 ft"
+
+  tab.visit("/?ravine=1,883")
+  expect ravine_name(tab) == "2. Honest Hollow" and tab.address() == "/?ravine=2"
+  wait(20s)
+  expect tab.is_visible(notice)
+  tab.click("Stop")
+  expect not tab.is_visible(notice)
+  tab.back()
+  expect ravine_name(tab) == "1. Fibber’s Ditch" and tab.address() == "/?ravine=1"
+}
+
+test "there's a notice just when the link gave a ravine that isn't valid" {
+  tab = open_tab("/?ravine=2")
+  expect not tab.is_visible(notice)
+  for query in ["=", "", "=0", "=-3", "=two", "=2.0", "={Int.max_value()}"] {
+    tab.visit("/?ravine{query}")
+    expect (query, tab.address(), tab.is_visible(notice)) == (query, "/?ravine=1", true)
+  }
+
+  tab.visit("/?from=a-friend")
+  expect tab.address() == "/?ravine=1" and not tab.is_visible(notice)
+}
+
+test "any move takes the notice away" {
+  tab = open_tab("/?ravine=none")
+  expect tab.is_visible(notice)
+  tab.press(each("space", "left", "right", "s", "z", "r", "c"))
+  expect not tab.is_visible(notice)
+}
+
+test "the notice outlasts a look at the list of ravines, and goes when one is picked" {
+  tab = open_tab("/?ravine=none")
+  for button in ["Ravines", "Close"] { tab.click(button) }
+  expect tab.is_visible(notice)
+  tab.click("Ravines")
+  tab.click(each("1. Fibber’s Ditch, 0 of 3 stars", "9. Echo Chasm, 0 of 3 stars"))
+  expect not tab.is_visible(notice)
+}
