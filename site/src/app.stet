@@ -19,7 +19,7 @@ with Speaker = WebAudio {}
 
 // Stars come only from a Play, which gives them just for a crossing, and nothing else saves any.
 claim never uses Progress.record except [Play.add_stars_to]
-claim never uses Storage.set except [saved.record, saved.toggle_sound]
+claim never uses Storage.set except [saved.record, saved.keep_place, saved.toggle_sound]
 
 // Only the player's keys and buttons make these moves, so no timer of the game's can.
 claim never uses Play.speak except [keyboard.press, Cards]

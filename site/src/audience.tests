@@ -10,7 +10,17 @@ with test_tabs
 data Offer { sentence: Text, mark: Int }
 data Position { gap: Int, sight: Sight, offers: List<Offer>, lit: Int }
 data Model { now: Position, earlier: List<Position> = [], had_hint: Bool = false }
-type Move = say | next | previous | let_pass | take_back | start_over | ask_cricket
+
+type Move =
+  | say
+  | next
+  | previous
+  | let_pass
+  | take_back
+  | start_over
+  | ask_cricket
+  | reload
+  | go_away
 
 fn look_at(tab: BrowserTab) -> Position {
   things = [("crows", ".crow"), ("trees", ".tree"), ("sheep", ".sheep"), ("clouds", ".cloud")]
@@ -104,9 +114,26 @@ fn Model.make(edit self, move: Move, tab: BrowserTab) {
       @had_hint = true
       @hear(tab.texts(css(".cricket p")).join("|"))
     }
+    :reload => {
+      tab.reload()
+      tab.press("s")
+      @come_back(tab)
+    }
+    :go_away => {
+      for button in ["Ravines", "1. Fibber’s Ditch, 0 of 3 stars"] { tab.click(button) }
+      tab.back()
+      @come_back(tab)
+    }
   }
 
   @expect_shown(tab)
+}
+
+// All is as he left it, except that the first card is lit and no hint is on show.
+fn Model.come_back(edit self, tab: BrowserTab) {
+  @now.lit = 0
+  hints = ["I shouldn’t encourage you", "There’s no way across"]
+  expect not hints.any(hint => tab.has_text(css(".cricket p"), hint))
 }
 
 fn Model.hear(edit self, advice: Str) {
@@ -147,10 +174,11 @@ test "the page agrees with a player who goes only by what can be seen" {
 
   // He wanders first, and then takes the shortest way.
   var moves: List<Move> = List.filled(6, Move.say) + [:next, :previous, :let_pass, :take_back]
+  moves.append([:reload, :go_away])
   if may_ask { moves.append([:ask_cricket, :ask_cricket]) }
   var rng = random.new(number)
   rng.shuffle(edit moves)
-  for move in moves + [:start_over] {
+  for move in moves + [:start_over, :reload] {
     if not model.now.is_across() { model.make(move, tab) }
   }
 
@@ -176,6 +204,7 @@ test "the page agrees with that player at a dead end, and on the way out of it" 
   expect model.now.shortest_way() is none
   for _ in 0..4 {
     model.make(:ask_cricket, tab)
+    model.make(:reload, tab)
     model.make(:take_back, tab)
   }
 }

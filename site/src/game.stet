@@ -16,7 +16,7 @@ type Motion = rolling | stopped | waiting_on_hint
 // An address that names no ravine opens the first uncrossed one, and is then given its number.
 live addressed: RavineNumber = number_in_address() else saved.so_far.first_uncrossed()
 
-var play = Play(@addressed)
+var play = arrive_at(@addressed)
 pub var is_link_invalid = false
 pub var leaflet: Leaflet? = none
 var motion = Motion.rolling
@@ -40,6 +40,8 @@ fn number_in_address() -> RavineNumber? {
   RavineNumber.of(try (try router.query("ravine")).to_int())
 }
 
+fn arrive_at(ravine: RavineNumber) -> Play { Play.resume(ravine, saved.bookmark_at(ravine)) }
+
 task complete_address {
   run while number_in_address() is none
 
@@ -51,7 +53,7 @@ task follow_address {
   restart on @addressed
 
   if @number == @addressed { return }
-  @play = Play(@addressed)
+  @play = arrive_at(@addressed)
   @is_link_invalid = false
   release_line()
 }
@@ -119,6 +121,7 @@ pub fn speak() {
 
   if draw_breath.running { return }
   turn = @play.speak() else return
+  saved.keep_place(@play)
   if @is_across { saved.record(@play) }
   @is_link_invalid = false
   release_line()
@@ -133,18 +136,26 @@ task keep_quiet {
   Speaker.hush()
 }
 
+// A key that has no remark to undo saves nothing, so that it can't replace another tab's attempt.
+live can_undo = not @is_across and not @attempt.turns.is_empty()
+
 pub fn take_back() {
+  could_undo = @can_undo
   @play.take_back()
+  if could_undo { saved.keep_place(@play) }
   finish_move()
 }
 
 pub fn start_over() {
+  could_undo = @can_undo
   @play.start_over()
+  if could_undo { saved.keep_place(@play) }
   finish_move()
 }
 
 pub fn ask_cricket() {
   @play.ask_cricket()
+  if not @is_across { saved.keep_place(@play) }
   if @shown_hint is some(:say(_)) and @motion == :rolling { @motion = :waiting_on_hint }
   finish_move()
 }

@@ -128,8 +128,7 @@ test "stars are saved only on crossing, and under the number that's shown" {
   say(tab, lie_for_2)
   expect tab.stored(:local, "progress") == `{"best":[[1,3]]}`
   tab.back()
-  tab.click("Ask the cricket")
-  cross(tab, story.levels[1].ravine.puzzle)
+  say(tab, "There are exactly 4 crows.")
   expect tab.stored(:local, "progress") == `{"best":[[1,3],[2,2]]}`
 }
 

@@ -42,3 +42,14 @@ test "the notes stop each time the sound goes off, wherever that's done, and onl
     tab.click("Turn sound on")
   }
 }
+
+test "coming back to an attempt plays no sound" {
+  tab = open_tab("/?ravine=1")
+  say(tab, lie_for_3)
+  notes = Speaker.sound_note.calls.size
+  tab.reload()
+  for button in ["Ravines", "9. Echo Chasm, 0 of 3 stars"] { tab.click(button) }
+  tab.back()
+  wait(1s)
+  expect playing.nose(tab) == "4 ft" and Speaker.sound_note.calls.size == notes
+}

@@ -21,6 +21,9 @@ pub view Help() {
       <p>
         "There’s a star for crossing, one for using the fewest remarks, and one for doing without a hint. Stopping the line and taking remarks back cost nothing."
       </p>
+      <p>
+        "An unfinished attempt is kept when you leave or reload, and so is its hint, even if you start over. Once he’s across, you can play again for all three stars."
+      </p>
     </div>
     <shortcuts.Sheet commands={keyboard.commands}/>
   </div>

@@ -22,3 +22,9 @@ test "the help lists every key at any width, except on a touch screen that's a p
     expect (width, listed) == (width, if is_touch and width < 900 { 0 } else { 7 })
   }
 }
+
+test "the help says that an attempt and its hint are kept" {
+  tab = open_tab("/")
+  tab.click("How to play")
+  expect tab.has_text(css(".help"), "attempt is kept when you leave or reload, and so is its hint")
+}
