@@ -56,3 +56,16 @@ pub fn Progress.first_uncrossed(self, from: Int = 1) -> Int {
 
   number
 }
+
+// The ravines to list from `from` onward: each that has been crossed, and the first that hasn't.
+pub fn Progress.listed(self, from: Int) -> List<Int> {
+  claim every number: Int {
+    result.has(number)
+      == (number == @first_uncrossed(from: from) or (number >= from and @stars(number) > 0))
+  }
+
+  claim every i in 1..result.size { result[i - 1] < result[i] }
+
+  crossed = @best.keys().filter(number => number >= from and @stars(number) > 0)
+  (crossed + [@first_uncrossed(from: from)]).sorted()
+}

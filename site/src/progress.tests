@@ -24,3 +24,9 @@ test stars_for {
   [], false        => none
   [1, 0], false    => none
 }
+
+test "the list has the crossed ravines and the first gap, in order of number" {
+  expect Progress {}.listed(21) == [21]
+  progress = json.decode<Progress>(`{"best":[[1883,3],[100,1],[20,3],[21,2],[50,0]]}`)
+  expect progress.listed(21) == [21, 22, 100, 1883]
+}

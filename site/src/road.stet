@@ -27,10 +27,17 @@ pub fn level_at(number: Int) -> Level {
   Level {
     heading: "Encore: The Open Road",
     sky: Sky.all[(number - 1) % Sky.all.size],
-    name: "{owners[number % owners.size]} {landforms[number % landforms.size]}",
+    name: name_at(number),
     advice: "Nobody has mapped this one, and the road goes on forever. There is a way across, though. I checked.",
     ravine: invent_ravine(number),
   }
+}
+
+// The name of a ravine on the open road. Unlike its puzzle, this takes no search.
+pub fn name_at(number: Int) -> Text {
+  require number > story.levels.size
+
+  "{owners[number % owners.size]} {landforms[number % landforms.size]}"
 }
 
 // Where the numbers run out, the open road comes round to its start.

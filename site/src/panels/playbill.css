@@ -15,12 +15,18 @@ h3 { align-self: center; margin: 0; font-size: 1rem; font-style: italic; font-we
   line-height: 1.15;
   text-align: start;
   white-space: normal;
+  overflow-wrap: anywhere;
 }
 
 .ticket:hover { background: #ffe2c430; }
 .ticket[aria-current] { box-shadow: inset 0 0 0 2px var(--gold); }
 .stars { display: flex; color: #ffe2c455; }
 .won :global(svg) { color: var(--gold); fill: currentColor; }
+
+/* When the encores run to several rows, each begins clear of the headings' column. */
+@media (min-width: 900px) {
+  .ticket:nth-of-type(4n + 1) { grid-column: 2; }
+}
 
 @media (max-width: 899px) {
   section { grid-template-columns: 1fr 1fr; margin-top: 16px; }

@@ -2,12 +2,13 @@
 import icons { Icon }
 import ../game
 import ../level { Act }
+import ../road
 import ../saved
 import ../story
 
 pub view Playbill(on.pick: Int) {
   live story_stars = List.filled_by(story.levels.size, i => Int(saved.so_far.stars(i + 1))).sum()
-  live next_encore = saved.so_far.first_uncrossed(from: story.levels.size + 1)
+  live encores = saved.so_far.listed(story.levels.size + 1)
 
   <p class="total">"{@story_stars} of the story’s {3 * story.levels.size} stars"</p>
   for act in Act.all {
@@ -22,7 +23,10 @@ pub view Playbill(on.pick: Int) {
   }
   <section>
     <h3>"Encore"</h3>
-    <Ticket number={@next_encore} name="The Open Road" on.pick={on.pick(@next_encore)}/>
+    for number in @encores {
+      name = if saved.so_far.stars(number) > 0 { road.name_at(number) } else { "The Open Road" }
+      <Ticket number={number} name={name} on.pick={on.pick(number)}/>
+    }
   </section>
 }
 

@@ -1,4 +1,4 @@
-import test_tabs { css, open_tab, role, wait }
+import test_tabs { BrowserTab, css, open_blank_tab, open_tab, role, wait }
 import ../playing { cross, in_spotlight, lie_for_3, nose, ravine_name, say }
 
 with test_tabs
@@ -41,4 +41,51 @@ test "tabs that are open together pool their stars, and keep each ravine's best"
   expect one.is_visible("5 of the story’s 60 stars") and one.count(css(".ticket .won")) == 5
   expect one.is_visible("1. Fibber’s Ditch, 3 of 3 stars")
   expect one.is_visible("3. Shepherd’s Leap, 2 of 3 stars")
+}
+
+const encore = "section:last-of-type .ticket"
+
+test "the road's crossed ravines are listed in order, and the total leaves them out" {
+  set_time_limit(120s)
+  tab = open_blank_tab()
+  for number in [1883, 21] {
+    tab.visit("/?ravine={number}")
+    cross(tab, road.level_at(number).ravine.puzzle)
+  }
+
+  tab.click("Ravines")
+  expect tab.texts(css(encore)) == ["21. Showman’s Gorge", "22. The Open Road", "1883. Cat’s Gorge"]
+  expect [1, 2, 3].map(n => tab.count(css("{encore}:nth-of-type({n}) .won"))) == [3, 0, 3]
+  expect tab.is_visible("0 of the story’s 60 stars")
+  tab.click("1883. Cat’s Gorge, 3 of 3 stars")
+  expect ravine_name(tab) == "1883. Cat’s Gorge"
+  wait(1s)
+  tab.click("Ravines")
+  tab.click("22. The Open Road, 0 of 3 stars")
+  expect tab.address() == "/?ravine=22"
+}
+
+fn open_playbill(crossed: [Int]) -> BrowserTab {
+  tab = open_blank_tab()
+  tab.store(:local, "progress", "\{\"best\":[{crossed.map(number => "[{number},2]").join(",")}]}")
+  tab.visit("/")
+  tab.click("Ravines")
+  tab
+}
+
+test "a thousand crossed ravines are all listed, and the last can be picked" {
+  set_time_limit(120s)
+  tab = open_playbill(List.filled_by(1000, i => 1020 - i))
+  expect tab.count(css(encore)) == 1001 and tab.count(css("{encore} .won")) == 2000
+  tab.click(css("{encore}:nth-of-type(1000)"))
+  expect tab.address() == "/?ravine=1020"
+}
+
+test "the encores line up with the story's tickets, however long their numbers" {
+  tab = open_playbill(List.filled_by(9, i => Int.max_value() - 1 - i))
+  for (width, columns) in [(280, 2), (900, 4)] {
+    tab.resize(width, 800)
+    lefts = tab.bounding_boxes(css(".ticket")).map(box => box.x.to_int())
+    expect Set.of(lefts).size == columns and not tab.overflows_horizontally(css(".ticket, dialog"))
+  }
 }
