@@ -9,6 +9,7 @@ import ./panels/placard { Placard }
 import ./panels/script { Script, SpeechBubble }
 import ./play { Play }
 import ./progress { Progress }
+import ./road
 import ./saved
 import ./sound { Speaker, WebAudio }
 import ./stage/stage { Stage }
@@ -30,6 +31,9 @@ claim never uses Play.again except [keyboard.press, CurtainCall, Menu]
 
 // Once the page has loaded, only a new address opens another ravine.
 claim never uses Play.new except [game.play, game.follow_address]
+
+// Finding a road ravine's puzzle takes a search, so no list of ravines may do it.
+claim never uses road.level_at except [Play.new]
 
 // The page changes its address only in these two, which both give it the number of a ravine.
 claim never uses Nav except [game.go_to, game.complete_address]

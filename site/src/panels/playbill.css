@@ -20,7 +20,9 @@ h3 { align-self: center; margin: 0; font-size: 1rem; font-style: italic; font-we
 
 .ticket:hover { background: #ffe2c430; }
 .ticket[aria-current] { box-shadow: inset 0 0 0 2px var(--gold); }
-.stars { display: flex; color: #ffe2c455; }
+
+/* Stars that are out of sight aren't laid out, since there may be thousands. */
+.stars { display: flex; height: 1.15em; color: #ffe2c455; content-visibility: auto; }
 .won :global(svg) { color: var(--gold); fill: currentColor; }
 
 /* When the encores run to several rows, each begins clear of the headings' column. */
