@@ -29,8 +29,8 @@ claim never uses Play.start_over except [keyboard.press, Cards]
 claim never uses Play.ask_cricket except [keyboard.press, Cricket]
 claim never uses Play.again except [keyboard.press, CurtainCall, Menu]
 
-// Once the page has loaded, only a new address opens another ravine.
-claim never uses Play.new except [game.play, game.follow_address]
+// Once the page has loaded, only a new address or a return to the page opens a ravine.
+claim never uses Play.new except [game.play, game.follow_address, game.follow_revival]
 
 // Finding a road ravine's puzzle takes a search, so no list of ravines may do it.
 claim never uses road.level_at except [Play.new]
@@ -51,7 +51,9 @@ view Page() {
     <header>
       // The notice takes the title's place, so that it hides nothing and moves nothing.
       <h1 class.sr-only={game.is_link_invalid}>"A Nose for Bridges"</h1>
-      if game.is_link_invalid { <p class="notice" role="alert">"That link names no ravine."</p> }
+      if game.is_link_invalid {
+        <p class="notice" role="alert">"That link names no ravine."</p>
+      }
       <Menu/>
     </header>
     <main key={game.number} style.--rows={game.level.ravine.puzzle.cards.size}>

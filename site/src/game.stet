@@ -1,4 +1,5 @@
 // The page's state: the play in progress, and the address, timers and dialogs around it.
+import browser
 import router
 import ./play { Play }
 import ./road { RavineNumber }
@@ -52,7 +53,18 @@ task complete_address {
 task follow_address {
   restart on @addressed
 
-  if @number == @addressed { return }
+  if @number != @addressed { reopen() }
+}
+
+// Back can revive a whole page as it was left, though the attempt has been played on since.
+task follow_revival {
+  window.on_pageshow(event => if event.persisted {
+    Speaker.hush()
+    reopen()
+  })
+}
+
+fn reopen() {
   @play = arrive_at(@addressed)
   @is_link_invalid = false
   release_line()
