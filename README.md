@@ -6,10 +6,11 @@ Statements pass by on a line, and **Say it** (or the space bar) speaks the one i
 
 Twenty ravines lead home, and an endless road of generated ones follows. An address such as `/?ravine=1883` opens the same puzzle for everyone. Your stars are kept in the browser, and so is your place in each ravine.
 
-    stet run --watch    # serves the page, and prints its address
-    stet test           # runs the tests, for which it needs Chromium
-    stet prove          # proves the claims
-    stet release        # writes the site to site/dist
+    stet run --watch     # serves the page, and prints its address
+    stet test            # runs the tests, for which it needs Chromium
+    stet test --scripts  # also runs the scripts in test/, which need Python 3
+    stet prove           # proves the claims
+    stet release         # writes the site to site/dist
 
 It's written in Stet, whose pages are experimental. This one has been tried only in Chromium.
 
@@ -31,12 +32,12 @@ Where the brief is silent:
 - Crossing wins a star, using the fewest remarks wins another, and doing without a hint wins a third.
 - A hint belongs to the attempt, which then never wins the third star. Reloading, leaving and starting over don't forget it. Crossing ends the attempt, so the next one starts fresh.
 - An unfinished attempt is kept for each ravine. Coming back gives just the position that saying the same cards from the start gives, with the first card that's left in the spotlight, no hint on show and no sound.
-- Each tab plays its own attempt. The one that last said, took back, started over or asked is kept.
-- A kept attempt that can't be read or replayed is dropped. Nothing that's kept wins a star without a crossing, or loses one. If the browser can't save, the game still plays.
+- Each tab plays its own attempt. The one that last said, took back, started over or asked is kept. Z and R don't count when there's no remark to undo, and nor does playing again.
+- A kept attempt that can't be read or replayed is dropped. Nothing that's kept wins a star without a crossing, or loses one. If the browser can't save, the game still plays, and coming back gives the last position that was saved. If that lacks a hint that has since been given, the ravine opens fresh instead.
 - Two presses of the main button within half a second count as one, unless another move comes between them.
 - Time only moves the line. It changes no scene.
 - A number always means the same ravine, since links and saved stars go by it.
-- The address always names the ravine. One that doesn't opens the first uncrossed ravine, and is replaced. If it gave a ravine that isn't valid, the page says so until the next move.
+- The address always names the ravine. One that doesn't opens the first uncrossed ravine, and is replaced. If it gave a ravine that isn't valid, the page says so, in the title's place, until the next move. Picking a ravine is a move, but opening a dialog or turning the sound off isn't.
 - **Ravines** lists the story, and then the road's crossed ravines and its first uncrossed one, in order of number. Its total counts only the story.
 - After ravine 2⁶³ − 2, the road comes round to 21.
 - The picture shows the scene that's judged.
@@ -51,29 +52,32 @@ These hold for every puzzle and every order of play, for calls that return.
 - **The past stays put** (attempt.stet). A later remark changes no earlier one. Taking one back, or starting over, restores the puzzle just as it was.
 - **Every ravine can be spanned** (ravine.stet, solver.stet, road.stet). The solver always ends, it finds a way across whenever there is one, and there's none shorter. It's run on each puzzle as that becomes a ravine, and an attempt can be made on nothing else. A numbered ravine is at most 20 feet wide, and starts with no previous remark.
 - **The attempt is on the ravine of its number** (play.stet), whatever moves are made. The number that follows it is always one that a link can give (road.stet).
+- **A crossing is final** (play.stet). No move changes an attempt once he's across.
+- **Coming back** (attempt.stet, play.stet, saved.stet). Resuming from an unfinished attempt's bookmark gives that attempt, with every remark, and with its hint. Any other bookmark gives the position that saying its cards gives, or a fresh ravine. He's never across on arrival, the line is at its first card, and no hint is on show. Keeping an attempt writes only that ravine's own key, and so touches no stars. That the page keeps the bookmark at the right moves, and reads it back, is only tested.
 - **A move does what it says** (play.stet, line.stet). Speaking says the card in the spotlight, unless he's across or has no cards. Each step of the line brings the next card, and after the last the first. Which key or button makes which move is only tested, and so is which presses are dropped as doubles.
 - **The cricket's hints are right** (hint.stet, play.stet). He has one until you're across. A card that he picks is on a shortest way across. He sends you back only from a dead end, and only as far as is needed. A hint that's on show is about the present position, and has cost its star.
-- **Stars** (progress.stet, play.stet). They're won just when he's across. The second is missed just when there's a shorter way, and the third just when the cricket has helped on this visit. Adding them keeps the better of the old and new, under that ravine's number, and changes no other's. That the page does save them at each crossing is only tested.
-- **Time changes no scene** (game.stet, app.stet). The line's timer only winds it, which changes nothing else. The compiler checks that the other moves come only from the keyboard's handler and the panels that have their buttons, that only a new address opens a ravine, that only the keys and the panels that go to a ravine use the router to change the address, and that only saved.stet's two functions write to storage. It wouldn't notice a timer that was put inside one of those panels, or one that called the keyboard's handler. Only tests look for those, by waiting ten minutes with the line rolling and a week with it stopped.
+- **Stars** (progress.stet, play.stet). They're won just when he's across. The second is missed just when there's a shorter way, and the third just when the cricket has helped in this attempt. No move forgets that he has. Adding them keeps the better of the old and new, under that ravine's number, and changes no other's. That the page does save them at each crossing is only tested.
+- **The list of encores** (progress.stet) has each crossed ravine and the first uncrossed one, in order and once each, and no other. What's drawn for each is only tested.
+- **Time changes no scene** (game.stet, app.stet). The line's timer only winds it, which changes nothing else. The compiler checks that the other moves come only from the keyboard's handler and the panels that have their buttons, that only a new address or a return to the page opens a ravine, that only going to a ravine or filling in its number changes the address, and that only saved.stet's three functions write to storage. It wouldn't notice a timer that was put inside one of those panels, or one that called the keyboard's handler. Only tests look for those, by waiting ten minutes with the line rolling and a week with it stopped.
 
 The types keep two more rules: a length is a whole number that's never negative, and a statement is judged from a `Scene`, which holds nothing about the future.
 
-A `require` or a `where` that the compiler can't prove, such as that a clicked card is on the line, is checked at run time. A failure there undoes that one event.
+A `require` or a `where` that the compiler can't prove, such as that a clicked card is on the line, or that he's across before playing again, is checked at run time. A failure there undoes that one event.
 
 ## What's only tested
 
 - **A card's words say what's judged,** never refer to the future, and get the right evidence. reader.tests judges a sentence by its English alone. It's compared with the game on all scenery, noses up to 64 feet and every kind of previous remark, and on generated cards.
 - **A number keeps its ravine.** golden/ravines.txt records the story, the road's first 100 and five far along it. If that test fails, mend the code and not the file.
 - **The road's generator finds a ravine.** It tries puzzles until the solver accepts one, and is tested on the first 200 numbers and on random ones.
-- **The picture shows the scene.** Tests count what's in sight, and check that nothing covers it, on phones too. They go by layout and not by pixels, so they'd miss a thing that was transparent or the color of the sky.
-- **The page follows the rules.** audience.tests plays five ravines by what can be seen, against a model that uses none of the game's code. It compares the scene, the spotlight, the transcript, the hints and the saved stars. Other tests cover the ruler, the keys, quick and double presses and several tabs, and one plays the whole story. After every event in them, the ravine has to be the one that the page reads from the address.
-- **It fits the screen.** On phones from 280 pixels wide, either way up, the scene, the spotlight and **Say it** fit on the screen together, and nothing runs off the side. On larger screens, nothing beside the stage is cut off. Enlarged text was checked only by eye.
+- **The picture shows the scene.** Tests count what's in sight, and check that nothing covers it, on phones too. test/picture.py also counts by pixels, and fails if a thing is transparent or hardly differs from its background. It looks only at how six ravines open, under all five skies, on a desktop's screen.
+- **The page follows the rules.** audience.tests plays five ravines by what can be seen, against a model that uses none of the game's code. It compares the scene, the spotlight, the transcript, the hints and the saved stars, across reloads and visits elsewhere. Other tests cover the ruler, the keys, quick and double presses, several tabs, bad links, and damaged or full storage, and one plays the whole story. After every event in them, the address has to name the ravine that's open. test/back.py tries Back to a page that the browser has kept in memory.
+- **It fits the screen.** At the five sizes above, the whole story and two of the road's ravines open with the buttons in reach, and on ravines 1 and 20 the cricket doesn't move them. On other phones from 280 pixels wide, either way up, the scene, the spotlight and **Say it** fit on the screen together, though that may take a scroll, and nothing runs off the side. On larger screens, nothing beside the stage is cut off. Enlarged text was checked only by eye.
 
-The animations were checked only by eye. Tests check that notes are played, and are stopped when the sound is turned off, but not how they sound.
+The animations were checked only by eye. With 1,000 ravines crossed, the list was timed by hand, and opens in about half a second. Tests check that notes are played, and are stopped when the sound is turned off, but not how they sound.
 
 ## The code
 
-It's all in site/src.
+It's all in site/src, apart from the scripts in test/.
 
 | | |
 |-|-|
@@ -82,4 +86,4 @@ It's all in site/src.
 | The state, input and sound | game, saved, keyboard, sound |
 | The views | app, stage/ for the SVG, and panels/ for the HTML around it |
 
-The page uses Stet's look, icons, dialog and shortcuts. It leaves out toasts, since a verdict has to stay in sight while you plan the next remark, and tooltips, since the few buttons without words have familiar icons.
+The page uses Stet's look, icons, dialog and shortcuts. It leaves out toasts, since a verdict or the notice of a bad link has to stay in sight until the next move, and tooltips, since the few buttons without words have familiar icons.

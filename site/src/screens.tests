@@ -127,7 +127,7 @@ test "nothing that the cricket says moves the buttons, on any screen" {
   for number in [1, 20] {
     tab.visit("/?ravine={number}")
     at_first = tab.bounding_boxes(buttons)
-    expect at_first.size == 2
+    expect at_first.count(box => bottom(box) <= F64(height)) == 2
 
     // He's asked at the start, at a dead end, and when the cards have run out.
     tab.press("s")
