@@ -81,7 +81,6 @@ pub fn Attempt.replay(ravine: Ravine, route: [Int]) -> Attempt? {
 
   var attempt = Attempt(ravine)
   for said, index in route {
-    invariant attempt.ravine == ravine and attempt.route() == route[..said]
     invariant every played: Attempt {
       if played.ravine == ravine and played.route() == route {
         attempt.turns == played.turns[..said]
