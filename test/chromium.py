@@ -19,8 +19,9 @@ class QuietHandler(http.server.SimpleHTTPRequestHandler):
 
 
 class Tab:
-    def __init__(self, browser):
-        self.browser, self.calls, self.unread, self.session = browser, 0, b"", {}
+    def __init__(self, browser, port):
+        self.browser, self.port = browser, port
+        self.calls, self.unread, self.session = 0, b"", {}
         target = self.call("Target.createTarget", url="about:blank")
         self.session = self.call("Target.attachToTarget", flatten=True, **target)
         self.call("Emulation.setDeviceMetricsOverride",
@@ -62,7 +63,7 @@ class Tab:
 
     def visit(self, address):
         self.run("() => { window.hasBeenLeft = true }")
-        self.call("Page.navigate", url=f"http://127.0.0.1:{os.environ['PORT']}{address}")
+        self.call("Page.navigate", url=f"http://127.0.0.1:{self.port}{address}")
         self.wait_for("!window.hasBeenLeft && document.querySelector('.stage')")
 
 
@@ -71,7 +72,7 @@ def open_tab():
     signal.signal(signal.SIGALRM, lambda *_: sys.exit("timed out"))
     signal.alarm(300)
     handler = functools.partial(QuietHandler, directory=os.environ["SITE"])
-    server = http.server.ThreadingHTTPServer(("127.0.0.1", int(os.environ["PORT"])), handler)
+    server = http.server.ThreadingHTTPServer(("127.0.0.1", 0), handler)
     threading.Thread(target=server.serve_forever, daemon=True).start()
     names = [os.environ.get("CHROME_PATH", ""), "chromium", "chromium-browser", "google-chrome"]
     program = next(filter(None, map(shutil.which, names)), None) or sys.exit("this needs Chromium")
@@ -86,7 +87,7 @@ def open_tab():
             ["sh", "-c", 'exec "$@" 3<&0 4>&1 </dev/null >/dev/null 2>&1', "sh", program, *flags],
             stdin=subprocess.PIPE, stdout=subprocess.PIPE)
         try:
-            yield Tab(browser)
+            yield Tab(browser, server.server_port)
         finally:
             browser.terminate()
             browser.wait()
