@@ -27,8 +27,10 @@ Where the brief is silent:
 - A truth takes away its marked length, or the whole nose if that's less.
 - Each card can be said once. One that's allowed to pass comes round again.
 - He crosses as soon as the nose fits. A nose that's too long doesn't fit. A crossing is final, and can't be taken back.
-- Until he has spoken, any statement about his previous remark is a lie.
-- A dark card is shouted. Once it has been judged, it scares off one crow, if there are any.
+- A card may join two statements with ", and" or ", or". "And" is true just when both halves are, and "or" when either is, or both. Both halves are judged against the same scene. It's one remark, with one mark and one verdict, and it mentions whatever either half mentions. The transcript gives each half's evidence, and says whether that half was true.
+- Until he has spoken, any statement about his previous remark is false. If that's half of a card, the whole may still be true.
+- A card is spoken, shouted or sung. A dark card is shouted. Once it has been judged, it scares off one crow, if there are any.
+- A green card is sung, and ends in " ♪". Once it has been judged, one more sheep wanders in, unless there are five already. Singing doesn't itself mention the sheep.
 - Crossing wins a star, using the fewest remarks wins another, and doing without a hint wins a third.
 - A hint belongs to the attempt, which then never wins the third star. Reloading, leaving and starting over don't forget it. Crossing ends the attempt, so the next one starts fresh.
 - An unfinished attempt is kept for each ravine. Coming back gives just the position that saying the same cards from the start gives, with the first card that's left in the spotlight, no hint on show and no sound.
@@ -36,12 +38,21 @@ Where the brief is silent:
 - A kept attempt that can't be read or replayed is dropped. Nothing that's kept wins a star without a crossing, or loses one. If the browser can't save, the game still plays, and coming back gives the last position that was saved. If that lacks a hint that has since been given, the ravine opens fresh instead.
 - Two presses of the main button within half a second count as one, unless another move comes between them.
 - Time only moves the line. It changes no scene.
-- A number always means the same ravine, since links and saved stars go by it.
+- A number always means the same ravine, since links and saved stars go by it. So does each of H1 to H30, which has its own stars and its own kept attempt.
 - The address always names the ravine. One that doesn't opens the first uncrossed ravine, and is replaced. If it gave a ravine that isn't valid, the page says so, in the title's place, until the next move. Picking a ravine is a move, but opening a dialog or turning the sound off isn't.
-- **Ravines** lists the story, and then the road's crossed ravines and its first uncrossed one, in order of number. Its total counts only the story.
+- **Ravines** lists the story, all of the High Road, and then the open road's crossed ravines and its first uncrossed one, in order of number. The story and the High Road each have their own total.
 - After ravine 2⁶³ − 2, the road comes round to 21.
 - The picture shows the scene that's judged.
-- At 375×667, 844×390, 900×700, 960×600 and 1024×600, a ravine opens with the scene, the spotlight, **Say it** and **Stop** wholly on the screen. The cricket's words never move those buttons.
+- At 375×667, 844×390, 900×700, 960×600 and 1024×600, a ravine opens with the scene, the spotlight, **Say it**, **Stop** and **Take back** wholly on the screen, and no card's words cut off. The cricket's words never move those buttons.
+
+On the High Road:
+
+- Every ravine has exactly one shortest way across, counting order, and none can be crossed by lies alone.
+- H1, H2 and H3 teach "and", "or" and singing, in 3 remarks each. H4 to H10 take 4, H11 to H20 take 5, and H21 to H30 take 6.
+- From H4 on, a ravine has five to seven differently worded cards, and a gap of 20 feet at most. At least two cards are joined, at least one is sung, and at least one is about the number of sheep. A joined card's halves are about different things, out of the scenery, the nose and the previous remark. The shortest way uses a joined card and a sung one.
+- No two ravines have the same statements.
+- `/?ravine=H7` opens H7. No other spelling does, and `/` never opens the High Road.
+- Ravine 20's result also offers **The High Road**, which opens its first uncrossed ravine, or H1 if all are crossed. **Next ravine** goes up by one, and from H30 to the open road's first uncrossed.
 
 ## What's proved
 
