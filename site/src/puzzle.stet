@@ -1,12 +1,14 @@
 // A gap, a scene and the cards that are still on offer, and what saying a card does to them.
-import ./statement { Feet, Remark, Scene, Statement }
+import ./statement { Feet, Remark, Scene, Statement, most_of_a_kind }
 
 // The length that's marked on a card, in feet, is a single digit.
 const longest_mark = 9
 pub type Mark = Int where 1 <= it <= longest_mark
 
-// A shout scares one crow away, but only after it has been judged.
-pub data Card { statement: Statement, mark: Mark, is_shout: Bool = false }
+// A shout scares one crow away, and a song draws one more sheep, but only after it has been judged.
+pub type Voice = spoken | shouted | sung
+
+pub data Card { statement: Statement, mark: Mark, voice: Voice = :spoken }
 
 // The nose can't overflow, even if every card turns out to be a lie.
 pub data Puzzle { span: Feet, scene: Scene, cards: List<Card> }
@@ -44,10 +46,13 @@ pub fn Puzzle.after(self, index: Int) -> Puzzle {
   // The nose gives him away: it grows at every lie, and never at a truth.
   claim (result.scene.nose > @scene.nose) == not is_true
 
-  // What the player has counted stays put, except that a shout costs one crow.
+  // What the player has counted stays put, except for a shout's crow and a song's sheep.
   claim result.span == @span and result.scene.trees == @scene.trees
-  claim result.scene.sheep == @scene.sheep and result.scene.clouds == @scene.clouds
-  claim result.scene.crows == if card.is_shout { max(@scene.crows - 1, 0) } else { @scene.crows }
+  claim result.scene.clouds == @scene.clouds
+  claim result.scene.crows
+    == if card.voice == :shouted { max(@scene.crows - 1, 0) } else { @scene.crows }
+  claim result.scene.sheep
+    == if card.voice == :sung { min(@scene.sheep + 1, 5) } else { @scene.sheep }
 
   // That card is used up, and no other.
   claim result.cards == @cards[..index] + @cards[index + 1..]
@@ -59,10 +64,13 @@ pub fn Puzzle.after(self, index: Int) -> Puzzle {
 
 fn scene_after(card: Card, before: Scene) -> Scene {
   was_true = card.statement.is_true_in(before)
+  does_crow_leave = card.voice == :shouted and before.crows > 0
+  does_sheep_come = card.voice == :sung and before.sheep < most_of_a_kind
   Scene {
     ..before,
     nose: if was_true { max(before.nose - card.mark, 0) } else { before.nose + card.mark },
-    crows: if card.is_shout and before.crows > 0 { before.crows - 1 } else { before.crows },
+    crows: if does_crow_leave { before.crows - 1 } else { before.crows },
+    sheep: if does_sheep_come { before.sheep + 1 } else { before.sheep },
     previous: Remark { statement: card.statement, was_true },
   }
 }

@@ -24,8 +24,24 @@ test "a lie that comes true by being told is still a lie" {
 }
 
 test "a shout is judged before its crow has flown" {
-  shouted = offering([Card { statement: :more(:crow, :tree), mark: 1, is_shout: true }]).after(0)
+  shouted = offering([Card { statement: :more(:crow, :tree), mark: 1, voice: :shouted }]).after(0)
   expect (shouted.scene.nose, shouted.scene.crows) == (3, 2)
+}
+
+test "a song is judged before its sheep has come, and doesn't itself mention the sheep" {
+  sung = offering([
+    Card { statement: :more(:tree, :crow), mark: 1, voice: :sung },
+    Card { statement: :exactly(1, :sheep), mark: 2, voice: :sung },
+  ])
+  expect (sung.after(1).scene.nose, sung.after(1).scene.sheep) == (6, 1)
+  expect (sung.after(0).after(0).scene.nose, sung.after(0).after(0).scene.sheep) == (3, 2)
+  expect not Statement.just_mentioned(:sheep).is_true_in(sung.after(0).scene)
+}
+
+test "no sixth sheep comes, and a song scares no crow" {
+  song = Card { statement: :nose_odd, mark: 1, voice: :sung }
+  puzzle = Puzzle { span: 10, scene: Scene { crows: 3, sheep: each(4, 5) }, cards: [song] }
+  expect (puzzle.after(0).scene.sheep, puzzle.after(0).scene.crows) == (5, 3)
 }
 
 test "only the exact length spans the gap, and then there's no more to say" {

@@ -68,4 +68,8 @@ fn number(word: Str) -> Int {
   word.replace(",", "").to_int() else panic("{word} isn't a number")
 }
 
-fn words_in(sentence: Str) -> List<Str> { sentence[..sentence.size - 1].split(' ').list() }
+fn words_in(sentence: Str) -> List<Str> { without_ending(sentence).split(' ').list() }
+
+fn without_ending(sentence: Str) -> Str {
+  sentence.strip_suffix(" ♪") else sentence[..sentence.size - 1]
+}

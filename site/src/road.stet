@@ -2,7 +2,7 @@
 // number is its seed, so a link to one shows everybody the same puzzle.
 import random { Rng }
 import ./level { Level, Sky }
-import ./puzzle { Card, Puzzle }
+import ./puzzle { Card, Puzzle, Voice }
 import ./ravine { Ravine }
 import ./statement { Kind, Scene, Statement, most_of_a_kind }
 import ./story
@@ -90,7 +90,9 @@ fn invent_cards(edit rng: Rng) -> List<Card> {
   var cards = List<Card>()
   for options in choices {
     statement = options[rng.below(options.size)]
-    cards.push(Card { statement, mark: rng.between(1, 8), is_shout: rng.below(5) == 0 })
+    mark = rng.between(1, 8)
+    voice: Voice = if rng.below(5) == 0 { :shouted } else { :spoken }
+    cards.push(Card { statement, mark, voice })
   }
 
   rng.shuffle(edit cards)

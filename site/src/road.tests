@@ -33,10 +33,14 @@ fn summary(number: Int) -> Text {
   level = level_at(number)
   Puzzle { span, scene, cards } = level.ravine.puzzle
   scenery = "{scene.crows} {scene.trees} {scene.sheep} {scene.clouds}"
-  offers = cards.map(
-    card => "{shorthand(card.statement)}{if card.is_shout { "!" } else { "" }} {card.mark}"
-  )
+  offers = cards.map(card => "{shorthand(card.statement)}{sign(card.voice)} {card.mark}")
   "{number} {level.name} | {scene.nose} to {span} | {scenery} | {offers.join(", ")}"
+}
+
+table sign(voice: Voice) -> Str {
+  :spoken  => ""
+  :shouted => "!"
+  :sung    => "~"
 }
 
 fn shorthand(statement: Statement) -> Text {

@@ -245,4 +245,4 @@ fn level(act: Act, name: Str, advice: Str, span: Feet, scene: Scene, cards: List
 
 fn spoken(statement: Statement, mark: Mark) -> Card { Card { statement, mark } }
 
-fn shouted(statement: Statement, mark: Mark) -> Card { Card { statement, mark, is_shout: true } }
+fn shouted(statement: Statement, mark: Mark) -> Card { Card { statement, mark, voice: :shouted } }

@@ -1,11 +1,15 @@
 // Statements in English, and the evidence that settles them.
-import ./puzzle { Card }
+import ./puzzle { Card, Voice }
 import ./statement { Kind, Scene, Statement }
 
 pub fn feet(length: Int) -> Text { length.with_noun("foot", "feet") }
 
-pub fn sentence(card: Card) -> Text {
-  words(card.statement) + if card.is_shout { "!" } else { "." }
+pub fn sentence(card: Card) -> Text { words(card.statement) + ending(card.voice) }
+
+table ending(voice: Voice) -> Str {
+  :spoken  => "."
+  :shouted => "!"
+  :sung    => " ♪"
 }
 
 // The statement as a sentence, without its closing punctuation.

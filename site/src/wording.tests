@@ -56,7 +56,11 @@ fn expect_reader_agrees(card: Card, scene: Scene) {
 // This also meets any kind of statement that's added later.
 test "any card is judged as its words say, and for the reason given" (card: Card, scene: Scene) {
   expect_reader_agrees(card, scene)
-  expect sentence(card).ends_with(if card.is_shout { "!" } else { "." })
+  expect sentence(card).ends_with(match card.voice {
+    :spoken => "."
+    :shouted => "!"
+    :sung => " ♪"
+  })
 }
 
 fn about_scenery() -> List<Statement> {

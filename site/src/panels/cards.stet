@@ -33,7 +33,7 @@ view HangingCard(card: Card, index: Int) {
 
   <button
     class="plain offer"
-    class.shout={card.is_shout}
+    class.shout={card.voice == :shouted}
     style.--index={index}
     aria-current={if @is_current { "true" }}
     tabindex="-1"
@@ -41,7 +41,8 @@ view HangingCard(card: Card, index: Int) {
   >
     <span class="words">{wording.sentence(card)}</span>
     <span class="mark">
-      if card.is_shout { <Icon name={icons.megaphone} aria-label="Shouted"/> } " {card.mark} ft"
+      if card.voice == :shouted { <Icon name={icons.megaphone} aria-label="Shouted"/> }
+      " {card.mark} ft"
     </span>
     if @is_current and game.is_rolling {
       <span class="fuse" style.animation-duration="{game.time_in_spotlight.ms()}ms"></span>

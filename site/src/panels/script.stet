@@ -8,7 +8,7 @@ pub view SpeechBubble(turns: [Turn]) {
       <p
         class="bubble"
         class.parting={turn.after().is_spanned()}
-        class.shout={turn.card().is_shout}
+        class.shout={turn.card().voice == :shouted}
         key={turns.size}
       >
         <span>"{wording.sentence(turn.card())} "</span>
