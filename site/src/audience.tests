@@ -161,7 +161,7 @@ fn script_entry(before: Position) -> List<Text> {
   sentence = before.offers[before.lit].sentence
   (from, to) = (before.sight.nose, before.after(before.lit).sight.nose)
   verdict = if before.sight.believes(sentence) { "True −{from - to}" } else { "Lie +{to - from}" }
-  [sentence, verdict, before.sight.reason(sentence), "{from} → {to} ft"]
+  [sentence, verdict, before.sight.reasons(sentence).join(" "), "{from} → {to} ft"]
 }
 
 test "the page agrees with a player who goes only by what can be seen" {

@@ -2,7 +2,7 @@ import ./puzzle { Card }
 import ./statement { Scene }
 
 fn fewest_for(span: Int) -> Int? {
-  cards = [2, 4].map(mark => Card { statement: :exactly(1, :crow), mark })
+  cards = [2, 4].map(mark => Card { statement: :simple(:exactly(1, :crow)), mark })
   Ravine.from(Puzzle { span, scene: Scene { nose: 1 }, cards })?.fewest
 }
 

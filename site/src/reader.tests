@@ -7,6 +7,14 @@ pub data Heard { sentence: Text, was_true: Bool }
 
 // It knows only sentences about the present and the past, and fails the test at any other.
 pub fn Sight.believes(self, sentence: Str) -> Bool {
+  if halves(sentence, ", and ") is some((first, second)) {
+    return @believes(first) and @believes(second)
+  }
+
+  if halves(sentence, ", or ") is some((first, second)) {
+    return @believes(first) or @believes(second)
+  }
+
   match words_in(sentence) {
     ["There", "are", "more", one, "than", other] => @count(one) > @count(other)
     ["The", one, "and", other, "are", "equal", "in", "number"] => @count(one) == @count(other)
@@ -28,8 +36,23 @@ pub fn Sight.believes(self, sentence: Str) -> Bool {
   }
 }
 
-// The facts that the player would give for a verdict.
-pub fn Sight.reason(self, sentence: Str) -> Text {
+// The two sides of a joint, each as a sentence of its own.
+fn halves(sentence: Str, joint: Str) -> (Text, Text)? {
+  (first, some(second)) = sentence.cut_text(joint) else return none
+  ("{first}.", second[..1].upper_ascii() + second[1..])
+}
+
+// What the player would give for a verdict, with a line for each half of a joined sentence.
+pub fn Sight.reasons(self, sentence: Str) -> List<Text> {
+  (first, second) =
+    halves(sentence, ", and ") else halves(sentence, ", or ") else return [@reason(sentence)]
+  [
+    "First half {@believes(first)}: {@reason(first)}",
+    "Second half {@believes(second)}: {@reason(second)}",
+  ]
+}
+
+fn Sight.reason(self, sentence: Str) -> Text {
   if sentence.starts_with("My nose") {
     return "His nose was {@nose.with_commas()} {if @nose == 1 { "foot" } else { "feet" }} long."
   }
@@ -37,7 +60,7 @@ pub fn Sight.reason(self, sentence: Str) -> Text {
   if sentence.starts_with("I just") {
     heard = @previous else return "He hadn’t said anything yet."
     if sentence.contains("mentioned") {
-      return "He had just said “{words_in(heard.sentence).join(" ")}.”"
+      return "He had just said “{without_ending(heard.sentence)}.”"
     }
 
     return if heard.was_true { "He had just told the truth." } else { "He had just lied." }
@@ -68,7 +91,9 @@ fn number(word: Str) -> Int {
   word.replace(",", "").to_int() else panic("{word} isn't a number")
 }
 
-fn words_in(sentence: Str) -> List<Str> { without_ending(sentence).split(' ').list() }
+fn words_in(sentence: Str) -> List<Str> {
+  without_ending(sentence).split(' ').list().map(word => word.strip_suffix(",") else word)
+}
 
 fn without_ending(sentence: Str) -> Str {
   sentence.strip_suffix(" ♪") else sentence[..sentence.size - 1]

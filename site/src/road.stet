@@ -4,7 +4,7 @@ import random { Rng }
 import ./level { Level, Sky }
 import ./puzzle { Card, Puzzle, Voice }
 import ./ravine { Ravine }
-import ./statement { Kind, Scene, Statement, most_of_a_kind }
+import ./statement { Clause, Kind, Scene, Statement, most_of_a_kind }
 import ./story
 
 // The numbers that an address can give. The page goes to no other.
@@ -78,7 +78,7 @@ fn invent_cards(edit rng: Rng) -> List<Card> {
   kinds = rng.sample([Kind.tree, Kind.sheep, Kind.cloud], 2)
   count = rng.between(1, most_of_a_kind)
   length = rng.between(3, 12)
-  choices: List<List<Statement>> = [
+  choices: List<List<Clause>> = [
     [:more(:crow, kinds[0]), :same_number(:crow, kinds[0]), :odd_number(:crow)],
     [:more(kinds[1], kinds[0]), :exactly(count, kinds[1]), :odd_number(kinds[1])],
     [:nose_longer_than(length), :nose_shorter_than(length)],
@@ -89,7 +89,7 @@ fn invent_cards(edit rng: Rng) -> List<Card> {
 
   var cards = List<Card>()
   for options in choices {
-    statement = options[rng.below(options.size)]
+    statement = Statement.simple(options[rng.below(options.size)])
     mark = rng.between(1, 8)
     voice: Voice = if rng.below(5) == 0 { :shouted } else { :spoken }
     cards.push(Card { statement, mark, voice })

@@ -44,7 +44,13 @@ table sign(voice: Voice) -> Str {
 }
 
 fn shorthand(statement: Statement) -> Text {
-  match statement {
+  statement.clauses()
+    .map(clause_shorthand)
+    .join(if statement is :both(_, _) { " and " } else { " or " })
+}
+
+fn clause_shorthand(clause: Clause) -> Text {
+  match clause {
     :more(one, other) => "{one.name}>{other.name}"
     :same_number(one, other) => "{one.name}={other.name}"
     :exactly(count, kind) => "{kind.name}={count}"

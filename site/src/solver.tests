@@ -2,8 +2,8 @@ import ./puzzle { Card }
 import ./statement { Scene }
 
 // There are no crows in these puzzles, and the nose starts at one foot.
-fn lie(mark: Int) -> Card { Card { statement: :exactly(1, :crow), mark } }
-fn truth(mark: Int) -> Card { Card { statement: :exactly(0, :crow), mark } }
+fn lie(mark: Int) -> Card { Card { statement: :simple(:exactly(1, :crow)), mark } }
+fn truth(mark: Int) -> Card { Card { statement: :simple(:exactly(0, :crow)), mark } }
 fn gap(span: Int, cards: List<Card>) -> Puzzle { Puzzle { span, scene: Scene {}, cards } }
 
 test "the shortest route wins, even if a longer one comes first" {
@@ -22,6 +22,6 @@ test "a nose that fits needs no cards, and one that doesn't is stuck without the
 }
 
 test "a card about the nose is said while it's still a lie" {
-  boast = Card { statement: :nose_longer_than(2), mark: 3 }
+  boast = Card { statement: :simple(:nose_longer_than(2)), mark: 3 }
   expect shortest_route(gap(8, [lie(4), boast])) == [1, 0]
 }

@@ -14,7 +14,8 @@ pub table Kind | singular: Str | plural: Str {
   cloud        | "cloud"       | "clouds"
 }
 
-pub type Statement =
+// One thing that can be said, on its own or as half of a card.
+pub type Clause =
   | more(Kind, Kind)
   | same_number(Kind, Kind)
   | exactly(Count, Kind)
@@ -27,6 +28,9 @@ pub type Statement =
   | just_told_truth
   | just_mentioned(Kind)
   | just_mentioned_nose
+
+// All that a card says. `both` joins its halves with "and", and `either` with "or".
+pub type Statement = simple(Clause) | both(Clause, Clause) | either(Clause, Clause)
 
 // A statement that has been spoken and judged.
 pub data Remark { statement: Statement, was_true: Bool }
@@ -56,9 +60,26 @@ pub fn Scene.count(self, kind: Kind) -> Count {
   }
 }
 
-// Until he has spoken, anything that he says about his previous remark is a lie.
+pub fn Statement.clauses(self) -> List<Clause> {
+  match self {
+    :simple(clause) => [clause]
+    :both(first, second) | :either(first, second) => [first, second]
+  }
+}
+
 pub fn Statement.is_true_in(self, scene: Scene) -> Bool {
   claim result == meaning.holds(self, scene)
+
+  match self {
+    :simple(clause) => clause.is_true_in(scene)
+    :both(first, second) => first.is_true_in(scene) and second.is_true_in(scene)
+    :either(first, second) => first.is_true_in(scene) or second.is_true_in(scene)
+  }
+}
+
+// Until he has spoken, anything that he says about his previous remark is false.
+pub fn Clause.is_true_in(self, scene: Scene) -> Bool {
+  claim result == meaning.clause_holds(self, scene)
 
   match self {
     :more(one, other) => scene.count(one) > scene.count(other)
@@ -76,7 +97,11 @@ pub fn Statement.is_true_in(self, scene: Scene) -> Bool {
   }
 }
 
-fn Statement.mentions(self, kind: Kind) -> Bool {
+fn Statement.mentions(self, kind: Kind) -> Bool { @clauses().any(clause => clause.mentions(kind)) }
+
+fn Statement.mentions_nose(self) -> Bool { @clauses().any(clause => clause.mentions_nose()) }
+
+fn Clause.mentions(self, kind: Kind) -> Bool {
   match self {
     :more(one, other) | :same_number(one, other) => kind == one or kind == other
     :exactly(_, named) | :odd_number(named) | :just_mentioned(named) => kind == named
@@ -84,7 +109,7 @@ fn Statement.mentions(self, kind: Kind) -> Bool {
   }
 }
 
-fn Statement.mentions_nose(self) -> Bool {
+fn Clause.mentions_nose(self) -> Bool {
   self is :nose_longer_than(_)
     | :nose_shorter_than(_)
     | :nose_even

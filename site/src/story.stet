@@ -3,7 +3,7 @@
 import ./level { Act, Level }
 import ./puzzle { Card, Mark, Puzzle }
 import ./ravine { Ravine }
-import ./statement { Feet, Scene, Statement }
+import ./statement { Clause, Feet, Scene }
 
 pub const levels: List<Level> = [
   level(
@@ -243,6 +243,8 @@ fn level(act: Act, name: Str, advice: Str, span: Feet, scene: Scene, cards: List
   Level { heading: act.title, sky: act.sky, name, advice, ravine }
 }
 
-fn spoken(statement: Statement, mark: Mark) -> Card { Card { statement, mark } }
+fn spoken(clause: Clause, mark: Mark) -> Card { Card { statement: :simple(clause), mark } }
 
-fn shouted(statement: Statement, mark: Mark) -> Card { Card { statement, mark, voice: :shouted } }
+fn shouted(clause: Clause, mark: Mark) -> Card {
+  Card { statement: :simple(clause), mark, voice: :shouted }
+}

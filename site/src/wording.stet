@@ -1,6 +1,6 @@
 // Statements in English, and the evidence that settles them.
 import ./puzzle { Card, Voice }
-import ./statement { Kind, Scene, Statement }
+import ./statement { Clause, Kind, Scene, Statement }
 
 pub fn feet(length: Int) -> Text { length.with_noun("foot", "feet") }
 
@@ -15,6 +15,18 @@ table ending(voice: Voice) -> Str {
 // The statement as a sentence, without its closing punctuation.
 pub fn words(statement: Statement) -> Text {
   match statement {
+    :simple(clause) => clause_words(clause)
+    :both(first, second) => "{clause_words(first)}, and {mid_sentence(clause_words(second))}"
+    :either(first, second) => "{clause_words(first)}, or {mid_sentence(clause_words(second))}"
+  }
+}
+
+fn mid_sentence(text: Str) -> Text {
+  if text.starts_with("I ") { text } else { text[..1].lower_ascii() + text[1..] }
+}
+
+fn clause_words(clause: Clause) -> Text {
+  match clause {
     :more(one, other) => "There are more {one.plural} than {other.plural}"
     :same_number(one, other) => "The {one.plural} and {other.plural} are equal in number"
     :exactly(0, kind) => "There are no {kind.plural}"
@@ -32,9 +44,24 @@ pub fn words(statement: Statement) -> Text {
   }
 }
 
-// The facts that made the statement true or false, given the scene that it was spoken in.
-pub fn evidence(statement: Statement, scene: Scene) -> Text {
+// What made the statement true or false in the scene that it was spoken in, with a line for each
+// half.
+pub fn evidence(statement: Statement, scene: Scene) -> List<Text> {
   match statement {
+    :simple(clause) => [facts(clause, scene)]
+    :both(first, second) | :either(first, second) => [
+      half_evidence("First", first, scene),
+      half_evidence("Second", second, scene),
+    ]
+  }
+}
+
+fn half_evidence(which: Str, half: Clause, scene: Scene) -> Text {
+  "{which} half {if half.is_true_in(scene) { "true" } else { "false" }}: {facts(half, scene)}"
+}
+
+fn facts(clause: Clause, scene: Scene) -> Text {
+  match clause {
     :more(one, other) | :same_number(one, other) =>
       "He could see {counted(one, scene)} and {counted(other, scene)}."
     :exactly(_, kind) | :odd_number(kind) => "He could see {counted(kind, scene)}."

@@ -27,7 +27,9 @@ pub view Script(turns: [Turn]) {
           <q>{wording.sentence(turn.card())}</q>
           <Verdict turn={turn}/>
           <small class="evidence">
-            {wording.evidence(turn.card().statement, turn.before.scene)}
+            for reason in wording.evidence(turn.card().statement, turn.before.scene) {
+              <div>{reason}</div>
+            }
           </small>
           <small class="lengths">"{turn.before.scene.nose} → {turn.after().scene.nose} ft"</small>
         </li>
