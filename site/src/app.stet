@@ -35,7 +35,7 @@ claim never uses Play.new except [game.play, game.follow_address, game.follow_re
 // Finding a road ravine's puzzle takes a search, so no list of ravines may do it.
 claim never uses road.level_at except [Play.new]
 
-// The page changes its address only in these two, which both give it the number of a ravine.
+// The page changes its address only in these two, which both give it the label of a ravine.
 claim never uses Nav except [game.go_to, game.complete_address]
 claim never uses router.step
 claim never uses router.return_to
@@ -56,13 +56,13 @@ view Page() {
       }
       <Menu/>
     </header>
-    <main key={game.number} style.--rows={game.level.ravine.puzzle.cards.size}>
+    <main key={game.id.label()} style.--rows={game.level.ravine.puzzle.cards.size}>
       <div class="proscenium">
         <Stage attempt={game.attempt} sky={game.level.sky} is_home={game.is_home}/>
         <SpeechBubble turns={game.attempt.turns}/>
       </div>
       <div class="wings">
-        <Placard number={game.number} level={game.level} now={game.attempt.now}/>
+        <Placard id={game.id} level={game.level} now={game.attempt.now}/>
         <Cricket/>
         <Script turns={game.attempt.turns}/>
       </div>

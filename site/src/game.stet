@@ -2,7 +2,8 @@
 import browser
 import router
 import ./play { Play }
-import ./road { RavineNumber }
+import ./ravine_id { RavineId }
+import ./road
 import ./saved
 import ./sound { Speaker }
 import ./story
@@ -15,16 +16,16 @@ pub type Leaflet = playbill | help
 type Motion = rolling | stopped | waiting_on_hint
 
 // An address that names no ravine opens the first uncrossed one, and is then given its number.
-live addressed: RavineNumber = number_in_address() else saved.so_far.first_uncrossed()
+live addressed: RavineId = id_in_address() else :numbered(saved.so_far.first_uncrossed())
 
 var play = arrive_at(@addressed)
 pub var is_link_invalid = false
 pub var leaflet: Leaflet? = none
 var motion = Motion.rolling
 
-tested claim number_in_address() == @play.number
+tested claim id_in_address() == @play.id
 
-pub live number = @play.number
+pub live id = @play.id
 pub live level = @play.level
 pub live attempt = @play.attempt
 pub live steps = @play.steps
@@ -32,28 +33,26 @@ pub live shown_hint = @play.shown_hint
 pub live cards = @attempt.now.cards
 pub live current = @play.current()
 pub live is_across = @play.is_across()
-pub live is_home = @number == story.levels.size
+pub live is_home = @id == :numbered(story.levels.size)
 pub live award = @play.award()
 pub live is_stopped = @motion != :rolling
 pub live is_rolling = not @is_stopped and not @is_across and @cards.size > 1 and @leaflet is none
 
-fn number_in_address() -> RavineNumber? {
-  RavineNumber.of(try (try router.query("ravine")).to_int())
-}
+fn id_in_address() -> RavineId? { RavineId.parse(try router.query("ravine")) }
 
-fn arrive_at(ravine: RavineNumber) -> Play { Play.resume(ravine, saved.bookmark_at(ravine)) }
+fn arrive_at(ravine: RavineId) -> Play { Play.resume(ravine, saved.bookmark_at(ravine)) }
 
 task complete_address {
-  run while number_in_address() is none
+  run while id_in_address() is none
 
   @is_link_invalid = router.query("ravine") is not none
-  router.replace("/?ravine={@addressed}")
+  router.replace("/?ravine={@addressed.label()}")
 }
 
 task follow_address {
   restart on @addressed
 
-  if @number != @addressed { reopen() }
+  if @id != @addressed { reopen() }
 }
 
 // Back can revive a whole page as it was left, though the attempt has been played on since.
@@ -79,15 +78,15 @@ pub fn open(chosen: Leaflet) { @leaflet = chosen }
 
 pub fn close_leaflet() { @leaflet = none }
 
-pub fn go_to(chosen: RavineNumber) {
+pub fn go_to(chosen: RavineId) {
   close_leaflet()
   @is_link_invalid = false
-  if chosen != @number { router.push("?ravine={chosen}") } else if @is_across { begin() }
+  if chosen != @id { router.push("?ravine={chosen.label()}") } else if @is_across { begin() }
 }
 
 pub fn go_on() {
   if draw_breath.running { return }
-  go_to(road.number_after(@number))
+  go_to(road.next_after(@id, saved.so_far))
   draw_breath()
 }
 

@@ -1,4 +1,4 @@
-// The play at a ravine: its number, the attempt on it, the line of cards and the cricket's help.
+// The play at a ravine: its id, the attempt on it, the line of cards and the cricket's help.
 // They're one value so that no handler can put them out of step.
 import json { Json }
 import ./attempt { Attempt, Turn }
@@ -6,36 +6,37 @@ import ./hint { Hint, hint_for }
 import ./level { Level }
 import ./line
 import ./progress { Award, Progress }
-import ./road { RavineNumber }
+import ./ravine_id { RavineId }
+import ./road
 import ./solver { is_solvable_within }
 
 pub type Play {
-  pub readonly number: RavineNumber,
+  pub readonly id: RavineId,
   pub readonly level: Level,
   pub readonly attempt: Attempt,
   pub readonly steps: Int = 0,
   pub readonly shown_hint: Hint? = none,
   had_hint: Bool = false,
 }
-  // The attempt is on the ravine that has this number.
-  claim @level == road.level_at(@number) and @attempt.ravine == @level.ravine
+  // The attempt is on the ravine that has this id.
+  claim @level == road.level_of(@id) and @attempt.ravine == @level.ravine
   // A hint that's on show is never stale, and has been paid for.
   claim if @shown_hint is some(hint) {
     @had_hint and not @attempt.now.is_spanned() and hint == hint_for(@attempt)
   }
   // No move changes the ravine, and only asking the cricket changes whether he has helped.
-  claim every method { @number == old @number }
+  claim every method { @id == old @id }
   claim every method except [ask_cricket] { @had_hint == old @had_hint }
   // A crossing is final.
   claim every method {
     if old @attempt.now.is_spanned() { @attempt == old @attempt }
   }
 
-pub fn Play.new(number: RavineNumber) -> Play {
-  claim result.number == number and result.is_fresh()
+pub fn Play.new(id: RavineId) -> Play {
+  claim result.id == id and result.is_fresh()
 
-  level = road.level_at(number)
-  Play { number, level, attempt: Attempt(level.ravine) }
+  level = road.level_of(id)
+  Play { id, level, attempt: Attempt(level.ravine) }
 }
 
 // What's kept of an unfinished attempt. The position isn't, since replaying the route gives it.
@@ -51,14 +52,14 @@ pub fn Play.bookmark(self) -> Bookmark? {
 }
 
 // Opens a ravine where a bookmark left it, or fresh if that's no unfinished attempt on it.
-pub fn Play.resume(number: RavineNumber, bookmark: Bookmark?) -> Play {
-  claim result.number == number and result.steps == 0 and result.shown_hint is none
+pub fn Play.resume(id: RavineId, bookmark: Bookmark?) -> Play {
+  claim result.id == id and result.steps == 0 and result.shown_hint is none
   claim result.bookmark() == bookmark or result.is_fresh()
 
   // Whatever was kept, it wins nothing until he crosses.
   claim result.award() is none
 
-  fresh = Play(number)
+  fresh = Play(id)
   kept = bookmark else return fresh
   attempt = Attempt.replay(fresh.level.ravine, kept.route) else return fresh
   if attempt.now.is_spanned() { return fresh }
@@ -69,16 +70,16 @@ pub fn Play.resume(number: RavineNumber, bookmark: Bookmark?) -> Play {
 pub proof fn comes_back_as_left(left: Play) {
   require not left.is_across()
 
-  spec back = Play.resume(left.number, left.bookmark())
+  spec back = Play.resume(left.id, left.bookmark())
   claim back.attempt == left.attempt and back.had_hint == left.had_hint
 }
 
 // A new attempt on the same ravine. It has had no hint, so it can only follow a crossing.
 pub fn Play.again(self) -> Play {
   require @is_across()
-  claim result.number == @number and result.is_fresh()
+  claim result.id == @id and result.is_fresh()
 
-  Play { number: @number, level: @level, attempt: Attempt(@level.ravine) }
+  Play { id: @id, level: @level, attempt: Attempt(@level.ravine) }
 }
 
 spec fn Play.is_fresh(self) -> Bool { @attempt.turns.is_empty() and @steps == 0 and not @had_hint }
@@ -102,7 +103,7 @@ pub fn Play.is_across(self) -> Bool {
 }
 
 pub fn Play.award(self) -> Award? {
-  spec puzzle = road.level_at(@number).ravine.puzzle
+  spec puzzle = road.level_of(@id).ravine.puzzle
   claim (result is not none) == (@attempt.now.scene.nose == puzzle.span)
   claim if result is some(award) {
     award.is_unaided != @had_hint
@@ -112,19 +113,20 @@ pub fn Play.award(self) -> Award? {
   Award.won_by(@attempt, @had_hint)
 }
 
+// `progress` has to be that of this ravine's own road.
 pub fn Play.add_stars_to(self, edit progress: Progress) {
   claim if not @is_across() { identical(progress, old progress) }
   claim if @award() is some(award) {
-    progress.stars(@number) == max(old progress.stars(@number), award.stars())
+    progress.stars(@id.number()) == max(old progress.stars(@id.number()), award.stars())
   }
 
   // No star is ever lost, or given to another ravine.
-  claim progress.stars(@number) >= old progress.stars(@number)
+  claim progress.stars(@id.number()) >= old progress.stars(@id.number())
   claim every other: Int {
-    other == @number or progress.stars(other) == (old progress).stars(other)
+    other == @id.number() or progress.stars(other) == (old progress).stars(other)
   }
 
-  if @award() is some(award) { progress.record(@number, award.stars()) }
+  if @award() is some(award) { progress.record(@id.number(), award.stars()) }
 }
 
 pub fn Play.wind(edit self, distance: Int) {

@@ -7,7 +7,7 @@ fn tell_both_lies(edit play: Play) {
 }
 
 test "once he's across, neither a press, taking back nor the cricket can cost him a star" {
-  var play = Play(1)
+  var play = Play(:numbered(1))
   tell_both_lies(edit play)
   expect play.speak() is none
   play.take_back()
@@ -16,26 +16,26 @@ test "once he's across, neither a press, taking back nor the cricket can cost hi
 }
 
 test "a hint is paid for until the ravine is played again" {
-  var play = Play(1)
+  var play = Play(:numbered(1))
   play.ask_cricket()
   play.start_over()
   expect play.shown_hint is none and play.award() is none
   tell_both_lies(edit play)
   expect play.award()?.stars() == 2
-  expect play.again() == Play(1)
+  expect play.again() == Play(:numbered(1))
 }
 
 test "a line that's wound backward says the card in the spotlight too" {
-  var play = Play(1)
+  var play = Play(:numbered(1))
   play.wind(-4)
   expect play.speak()?.card().mark == 2
   expect play.current() == 0
   play.take_back()
-  expect play.current() == 2 and play.attempt == Play(1).attempt
+  expect play.current() == 2 and play.attempt == Play(:numbered(1)).attempt
 }
 
 test "stars are added only once he's across" {
-  var play = Play(1), progress = Progress {}
+  var play = Play(:numbered(1)), progress = Progress {}
   play.add_stars_to(edit progress)
   expect progress.best.is_empty()
   tell_both_lies(edit play)
@@ -44,13 +44,13 @@ test "stars are added only once he's across" {
 }
 
 test "a bookmark brings back the remarks and the hint, but not the line or the cricket's words" {
-  var left = Play(13)
+  var left = Play(:numbered(13))
   left.wind(1)
   _ = left.speak()
   left.ask_cricket()
   left.wind(1)
   expect json.encode(left.bookmark()) == `{"route":[1],"had_hint":true}`
-  var back = Play.resume(13, left.bookmark())
+  var back = Play.resume(:numbered(13), left.bookmark())
   expect back.attempt == left.attempt and back.current() == 0 and back.shown_hint is none
   _ = back.speak()
   expect back.award()?.stars() == 2 and back.bookmark() is none
@@ -60,6 +60,6 @@ test "a bookmark brings back the remarks and the hint, but not the line or the c
 test "a bookmark that's no unfinished attempt opens the ravine fresh" {
   routes: List<List<Int>> = [[3], [-1], [1, 2], [1, 0, 0, 0], [0, 1], [0, 1, 0]]
   for route in routes {
-    expect Play.resume(1, Bookmark { route, had_hint: true }) == Play(1)
+    expect Play.resume(:numbered(1), Bookmark { route, had_hint: true }) == Play(:numbered(1))
   }
 }

@@ -5,10 +5,12 @@ import ./solver
 import ./wording
 
 // With motion turned off, everything can be measured where it comes to rest.
-pub fn open_still(number: Int) -> BrowserTab {
+pub fn open_still(number: Int) -> BrowserTab { open_still_at("{number}") }
+
+pub fn open_still_at(label: Str) -> BrowserTab {
   tab = open_blank_tab()
   tab.set_reduced_motion(true)
-  tab.visit("/?ravine={number}")
+  tab.visit("/?ravine={label}")
   tab
 }
 

@@ -1,20 +1,31 @@
 // The ravines by number: first the story's, and then an endless road of made-up ones. A ravine's
-// number is its seed, so a link to one shows everybody the same puzzle.
+// number is its seed, so a link to one shows everybody the same puzzle. The High Road runs apart.
 import random { Rng }
+import ./high_road
 import ./level { Level, Sky }
+import ./progress { Progress }
 import ./puzzle { Card, Puzzle, Voice }
 import ./ravine { Ravine }
+import ./ravine_id { HighNumber, RavineId, RavineNumber }
 import ./statement { Clause, Kind, Scene, Statement, most_of_a_kind }
 import ./story
-
-// The numbers that an address can give. The page goes to no other.
-pub type RavineNumber = Int where 1 <= it < Int.max_value()
 
 const owners: List<Text> = [
   "Flatterer’s", "Swindler’s", "Fox’s", "Cat’s", "Truant’s", "Showman’s", "Donkey’s", "Angler’s",
 ]
 
 const landforms: List<Text> = ["Gorge", "Leap", "Gully", "Chasm", "Drop", "Rift", "Folly"]
+
+pub fn level_of(id: RavineId) -> Level {
+  claim if id is :numbered(number) { result == level_at(number) }
+  claim result.ravine.puzzle.scene.previous is none
+  claim result.ravine.puzzle.span <= 20
+
+  match id {
+    :numbered(number) => level_at(number)
+    :high(number) => high_road.levels[number - 1]
+  }
+}
 
 pub fn level_at(number: Int) -> Level {
   require number >= 1
@@ -38,6 +49,25 @@ pub fn name_at(number: Int) -> Text {
   require number > story.levels.size
 
   "{owners[number % owners.size]} {landforms[number % landforms.size]}"
+}
+
+// Where "Next ravine" leads. `numbered` has the stars of the story and the open road.
+pub fn next_after(id: RavineId, numbered: Progress) -> RavineId {
+  claim if id is :numbered(number) { result == :numbered(number_after(number)) }
+  claim if id is :high(number) and number < high_road.levels.size {
+    result is :high(next) and next == number + 1
+  }
+
+  // The High Road comes down at the open road's first uncrossed ravine.
+  claim if id is :high(number) and number == high_road.levels.size {
+    result is :numbered(next) and next == numbered.first_uncrossed(from: 21)
+  }
+
+  match id {
+    :numbered(number) => :numbered(number_after(number))
+    :high(number) if HighNumber.of(number + 1) is some(next) => :high(next)
+    :high(_) => :numbered(numbered.first_uncrossed(from: story.levels.size + 1))
+  }
 }
 
 // Where the numbers run out, the open road comes round to its start.

@@ -1,13 +1,14 @@
 // The ravine's name, and how the nose measures up to it.
 import ../level { Level }
 import ../puzzle { Puzzle }
+import ../ravine_id { RavineId }
 
-pub view Placard(number: Int, level: Level, now: Puzzle) {
+pub view Placard(id: RavineId, level: Level, now: Puzzle) {
   live excess = now.scene.nose - now.span
 
   <hgroup>
     <p>{level.heading}</p>
-    <h2>"{number}. {level.name}"</h2>
+    <h2>"{id.label()}. {level.name}"</h2>
   </hgroup>
   <dl class="measures">
     <div><dt>"Gap"</dt><dd>"{now.span} ft"</dd></div>

@@ -36,7 +36,7 @@ view Ticket(number: Int, name: Str, on.pick) {
   <button
     class="plain ticket"
     aria-label="{number}. {name}, {@stars} of 3 stars"
-    aria-current={if number == game.number { "true" }}
+    aria-current={if game.id == :numbered(number) { "true" }}
     on.click={on.pick()}
   >
     <span>"{number}. {name}"</span>
