@@ -1,10 +1,13 @@
-// The High Road's ravines. Like the story's, they're solved while the page is built.
+// The High Road's ravines. Like the story's, they're solved while the page is built, so one that
+// was too easy would stop the build.
 import ./level { Level, Sky }
 import ./puzzle { Card, Mark, Puzzle }
 import ./ravine { Ravine }
+import ./ravine_id { HighNumber }
 import ./statement { Feet, Scene, Statement }
+import ./tightrope { Tightrope }
 
-pub const levels: List<Level> = [
+const tightropes: List<Tightrope> = [
   level(
     :morning,
     "Ampersand Pass",
@@ -46,9 +49,19 @@ pub const levels: List<Level> = [
   ),
 ]
 
-fn level(sky: Sky, name: Str, advice: Str, span: Feet, scene: Scene, cards: List<Card>) -> Level {
+pub fn level_at(number: HighNumber) -> Level { tightropes[number - 1].level() }
+
+fn level(
+  sky: Sky,
+  name: Str,
+  advice: Str,
+  span: Feet,
+  scene: Scene,
+  cards: List<Card>,
+) -> Tightrope {
   ravine = Ravine.from(Puzzle { span, scene, cards }) else panic("{name} can't be spanned")
-  Level { heading: "The High Road", sky, name, advice, ravine }
+  Tightrope.from(Level { heading: "The High Road", sky, name, advice, ravine })
+    else panic("{name} is too easy")
 }
 
 fn spoken(statement: Statement, mark: Mark) -> Card { Card { statement, mark } }

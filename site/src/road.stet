@@ -6,9 +6,10 @@ import ./level { Level, Sky }
 import ./progress { Progress }
 import ./puzzle { Card, Puzzle, Voice }
 import ./ravine { Ravine }
-import ./ravine_id { HighNumber, RavineId, RavineNumber }
+import ./ravine_id { HighNumber, RavineId, RavineNumber, high_road_length }
 import ./statement { Clause, Kind, Scene, Statement, most_of_a_kind }
 import ./story
+import ./tightrope { has_one_shortest_way, is_crossable_by_lies }
 
 const owners: List<Text> = [
   "Flatterer’s", "Swindler’s", "Fox’s", "Cat’s", "Truant’s", "Showman’s", "Donkey’s", "Angler’s",
@@ -18,12 +19,16 @@ const landforms: List<Text> = ["Gorge", "Leap", "Gully", "Chasm", "Drop", "Rift"
 
 pub fn level_of(id: RavineId) -> Level {
   claim if id is :numbered(number) { result == level_at(number) }
+  claim if id is :high(_) {
+    has_one_shortest_way(result.ravine) and not is_crossable_by_lies(result.ravine.puzzle)
+  }
+
   claim result.ravine.puzzle.scene.previous is none
   claim result.ravine.puzzle.span <= 20
 
   match id {
     :numbered(number) => level_at(number)
-    :high(number) => high_road.levels[number - 1]
+    :high(number) => high_road.level_at(number)
   }
 }
 
@@ -54,12 +59,12 @@ pub fn name_at(number: Int) -> Text {
 // Where "Next ravine" leads. `numbered` has the stars of the story and the open road.
 pub fn next_after(id: RavineId, numbered: Progress) -> RavineId {
   claim if id is :numbered(number) { result == :numbered(number_after(number)) }
-  claim if id is :high(number) and number < high_road.levels.size {
+  claim if id is :high(number) and number < high_road_length {
     result is :high(next) and next == number + 1
   }
 
   // The High Road comes down at the open road's first uncrossed ravine.
-  claim if id is :high(number) and number == high_road.levels.size {
+  claim if id is :high(number) and number == high_road_length {
     result is :numbered(next) and next == numbered.first_uncrossed(from: 21)
   }
 
