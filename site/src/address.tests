@@ -52,3 +52,19 @@ test "the notice outlasts a look at the list of ravines, and goes when one is pi
   tab.click(each("1. Fibber’s Ditch, 0 of 3 stars", "9. Echo Chasm, 0 of 3 stars"))
   expect not tab.is_visible(notice)
 }
+
+test "a High Road ravine has one spelling, and no bare address opens one" {
+  set_time_limit(120s)
+  tab = open_tab("/?ravine=H30")
+  expect (tab.address(), ravine_name(tab)) == ("/?ravine=H30", "H30. The Tallest Tale")
+  expect not tab.is_visible(notice)
+  for spelling in ["h7", "H07", "H0", "H31", "H"] {
+    tab.visit("/?ravine={spelling}")
+    expect (spelling, tab.address(), tab.is_visible(notice)) == (spelling, "/?ravine=1", true)
+    expect ravine_name(tab) == "1. Fibber’s Ditch"
+  }
+
+  tab.store(:local, "high-road", `{"best":[[1,3]]}`)
+  tab.visit("/")
+  expect tab.address() == "/?ravine=1"
+}

@@ -31,10 +31,10 @@ test "the longest line of cards fits on every size of screen" {
 
 test "random play breaks nothing" {
   set_time_limit(120s)
-  open_tab(each("/", "/?ravine=16")).run_random_steps(60)
+  open_tab(each("/", "/?ravine=16", "/?ravine=H30")).run_random_steps(60)
 }
 
 test "home is in sight only from the story's last ravine" {
-  expect [19, 20, 21].map(number => open_tab("/?ravine={number}").count(css(".cottage")))
-    == [0, 1, 0]
+  expect ["19", "20", "21", "H20"].map(label => open_tab("/?ravine={label}").count(css(".cottage")))
+    == [0, 1, 0, 0]
 }

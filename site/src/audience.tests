@@ -58,6 +58,10 @@ fn Position.after(self, index: Int) -> Position {
     next.sight.counts["crows"] = max(@sight.count("crows") - 1, 0)
   }
 
+  if sentence.ends_with(" ♪") {
+    next.sight.counts["sheep"] = min(@sight.count("sheep") + 1, 5)
+  }
+
   next.sight.previous = Heard { sentence, was_true }
   next.lit = if index < next.offers.size { index } else { 0 }
   next
@@ -72,6 +76,17 @@ fn Position.shortest_way(self) -> List<Int>? {
   }
 
   ways.min_by(way => way.size)
+}
+
+// The verdicts along each way across, whatever its length.
+fn Position.all_ways(self) -> List<List<Bool>> {
+  if @is_across() { return [[]] }
+  var ways = List<List<Bool>>()
+  for index, offer in @offers {
+    for rest in @after(index).all_ways() { ways.push([@sight.believes(offer.sentence)] + rest) }
+  }
+
+  ways
 }
 
 fn Position.wind(edit self, distance: Int) {
@@ -165,9 +180,17 @@ fn script_entry(before: Position) -> List<Text> {
 }
 
 test "the page agrees with a player who goes only by what can be seen" {
-  set_time_limit(180s)
-  (number, may_ask) = each((4, true), (10, false), (20, true), (408, false))
-  tab = open_tab("/?ravine={number}")
+  set_time_limit(300s)
+  (road, number, may_ask) = each(
+    ("", 4, true),
+    ("", 10, false),
+    ("", 20, true),
+    ("", 408, false),
+    ("H", 17, true),
+    ("H", 25, false),
+  )
+  stars_key = if road == "H" { "high-road" } else { "progress" }
+  tab = open_tab("/?ravine={road}{number}")
   tab.press("s")
   var model = Model { now: look_at(tab) }
   way = model.now.shortest_way() else panic("the ravine that's shown can't be spanned")
@@ -184,7 +207,7 @@ test "the page agrees with a player who goes only by what can be seen" {
 
   for index in way {
     if model.now.is_across() { break }
-    expect tab.stored(:local, "progress") is none
+    expect tab.stored(:local, stars_key) is none
     while model.now.lit != index { model.make(:next, tab) }
 
     model.make(:say, tab)
@@ -192,7 +215,7 @@ test "the page agrees with a player who goes only by what can be seen" {
 
   stars = 3 - Int(model.earlier.size > way.size) - Int(model.had_hint)
   expect tab.count(css(".awards .won")) == stars
-  expect tab.stored(:local, "progress") == "\{\"best\":[[{number},{stars}]]}"
+  expect tab.stored(:local, stars_key) == "\{\"best\":[[{number},{stars}]]}"
 }
 
 test "the page agrees with that player at a dead end, and on the way out of it" {
@@ -206,5 +229,23 @@ test "the page agrees with that player at a dead end, and on the way out of it" 
     model.make(:ask_cricket, tab)
     model.make(:reload, tab)
     model.make(:take_back, tab)
+  }
+}
+
+test "that player finds just one shortest way over each High Road ravine, and none by lies alone" {
+  set_time_limit(180s)
+  tab = open_tab("/")
+  for number in 1..=30 {
+    tab.visit("/?ravine=H{number}")
+    ways = look_at(tab).all_ways()
+    fewest = match number {
+      1..=3 => 3
+      4..=10 => 4
+      11..=20 => 5
+      else => 6
+    }
+
+    expect (number, ways.map(way => way.size).filter(size => size <= fewest)) == (number, [fewest])
+    expect (number, ways.all(way => way.has(true))) == (number, true)
   }
 }

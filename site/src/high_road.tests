@@ -1,6 +1,55 @@
 import test_tabs { BrowserTab, css, open_tab, wait }
 import ./playing { cross, in_sight, in_spotlight, nose, ravine_name, say }
+import ./solver { shortest_route }
+import ./statement { Clause }
 import ./story
+import ./wording
+
+type Topic = scenery | nose | previous_remark
+
+fn topic(clause: Clause) -> Topic {
+  match clause {
+    :more(_, _) | :same_number(_, _) | :exactly(_, _) | :odd_number(_) => :scenery
+    :nose_longer_than(_) | :nose_shorter_than(_) | :nose_even | :nose_odd => :nose
+    :just_lied | :just_told_truth | :just_mentioned(_) | :just_mentioned_nose => :previous_remark
+  }
+}
+
+fn is_joined(card: Card) -> Bool { card.statement is not :simple(_) }
+
+fn counts_sheep(clause: Clause) -> Bool {
+  topic(clause) == :scenery and wording.words(:simple(clause)).contains("sheep")
+}
+
+test "from H4 on, each ravine has the cards that were asked for" {
+  puzzle = level_at(each(4..31)).ravine.puzzle
+  cards = puzzle.cards
+  expect 5 <= cards.size <= 7 and puzzle.span <= 20 and puzzle.scene.nose == 1
+  expect Set.of(cards.map(card => wording.words(card.statement))).size == cards.size
+  expect cards.count(is_joined) >= 2 and cards.any(card => card.voice == :sung)
+  expect cards.any(card => card.statement.clauses().all(counts_sheep))
+  for card in cards {
+    if card.statement.clauses() is [first, second] { expect topic(first) != topic(second) }
+  }
+}
+
+test "from H4 on, the shortest way uses a joined card and a sung one" {
+  puzzle = level_at(each(4..31)).ravine.puzzle
+  route = shortest_route(puzzle) else panic("there's no way across")
+  var left = copy puzzle.cards, said = List<Card>()
+  for index in route { said.push(left.remove(index)) }
+
+  expect said.any(is_joined) and said.any(card => card.voice == :sung)
+}
+
+test "no two ravines have the same statements, name or advice" {
+  levels = List.filled_by(30, i => level_at(i + 1)) + story.levels
+  decks =
+    levels.map(it => it.ravine.puzzle.cards.map(card => wording.words(card.statement)).sorted())
+  expect Set.of(decks).size == 50
+  expect Set.of(levels.map(it => it.name)).size == 50
+  expect Set.of(levels.map(it => it.advice)).size == 50
+}
 
 fn verdicts(tab: BrowserTab) -> List<Text> { tab.texts(css(".script .verdict")) }
 

@@ -1,6 +1,6 @@
 // What a ravine goes by, in an address, on the page and in storage.
 
-pub const high_road_length = 3
+pub const high_road_length = 30
 
 // The numbers that an address can give. The page goes to no other.
 pub type RavineNumber = Int where 1 <= it < Int.max_value()

@@ -1,8 +1,8 @@
 test RavineId.parse {
-  "7"  => :numbered(7)
-  "07" => :numbered(7)
-  "H1" => :high(1)
-  "H3" => :high(3)
+  "7"   => :numbered(7)
+  "07"  => :numbered(7)
+  "H1"  => :high(1)
+  "H30" => :high(30)
 }
 
 test "other spellings name no ravine" {

@@ -25,16 +25,23 @@ test "each number still has the ravine that it was published with" {
   text = published.utf8_lossy()
   lines = text.lines()
   expect lines.size == numbers.size
-  for i, number in numbers { expect summary(number) == lines[i] }
+  for i, number in numbers { expect summary(:numbered(number)) == lines[i] }
+}
+
+const published_high_road: [u8] = embed "golden/high_road.txt"
+
+test "and so does each of H1 to H30" {
+  text = published_high_road.utf8_lossy()
+  expect List.filled_by(30, i => summary(:high(i + 1))).join("\n") == text.trim()
 }
 
 // This doesn't use a card's words, so that they can be improved without touching the file.
-fn summary(number: Int) -> Text {
-  level = level_at(number)
+fn summary(id: RavineId) -> Text {
+  level = level_of(id)
   Puzzle { span, scene, cards } = level.ravine.puzzle
   scenery = "{scene.crows} {scene.trees} {scene.sheep} {scene.clouds}"
   offers = cards.map(card => "{shorthand(card.statement)}{sign(card.voice)} {card.mark}")
-  "{number} {level.name} | {scene.nose} to {span} | {scenery} | {offers.join(", ")}"
+  "{id.label()} {level.name} | {scene.nose} to {span} | {scenery} | {offers.join(", ")}"
 }
 
 table sign(voice: Voice) -> Str {
