@@ -90,6 +90,8 @@ pub fn go_on() {
   draw_breath()
 }
 
+pub fn take_high_road() { go_to(:high(road.high_road_entrance(saved.on_high_road))) }
+
 // The main button does nothing while this runs, so a double click counts as one press. Any other
 // move cuts it short, since the press after that is meant.
 action draw_breath() {

@@ -7,6 +7,8 @@ import ./ravine_id { HighNumber }
 import ./statement { Feet, Scene, Statement }
 import ./tightrope { Tightrope }
 
+pub const title = "The High Road"
+
 const tightropes: List<Tightrope> = [
   level(
     :morning,
@@ -471,7 +473,7 @@ fn level(
   cards: List<Card>,
 ) -> Tightrope {
   ravine = Ravine.from(Puzzle { span, scene, cards }) else panic("{name} can't be spanned")
-  Tightrope.from(Level { heading: "The High Road", sky, name, advice, ravine })
+  Tightrope.from(Level { heading: title, sky, name, advice, ravine })
     else panic("{name} is too easy")
 }
 

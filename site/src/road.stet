@@ -56,6 +56,17 @@ pub fn name_at(number: Int) -> Text {
   "{owners[number % owners.size]} {landforms[number % landforms.size]}"
 }
 
+// The High Road's first uncrossed ravine, or H1 if there's none. `high` has that road's stars.
+pub fn high_road_entrance(high: Progress) -> HighNumber {
+  claim if any number in 1..=high_road_length { high.stars(number) == 0 } {
+    high.stars(result) == 0 and every earlier in 1..result { high.stars(earlier) > 0 }
+  } else {
+    result == 1
+  }
+
+  HighNumber.of(high.first_uncrossed()) else 1
+}
+
 // Where "Next ravine" leads. `numbered` has the stars of the story and the open road.
 pub fn next_after(id: RavineId, numbered: Progress) -> RavineId {
   claim if id is :numbered(number) { result == :numbered(number_after(number)) }

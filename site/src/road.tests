@@ -72,3 +72,19 @@ fn clause_shorthand(clause: Clause) -> Text {
     :just_mentioned_nose => "said-nose"
   }
 }
+
+fn crossing(numbers: [Int]) -> Progress {
+  Progress { best: Map.of(numbers, number => (number, 1)) }
+}
+
+test "the High Road is entered at its first uncrossed ravine, or at H1 once all are crossed" {
+  expect high_road_entrance(crossing([])) == 1
+  expect high_road_entrance(crossing([2, 1, 4])) == 3
+  expect high_road_entrance(crossing(List.filled_by(29, i => i + 1))) == 30
+  expect high_road_entrance(crossing(List.filled_by(30, i => i + 1))) == 1
+}
+
+test "H30 leads to the open road, even if the story is unfinished" {
+  expect next_after(:high(30), crossing([])) == :numbered(21)
+  expect next_after(:high(30), crossing([21, 22, 24])) == :numbered(23)
+}

@@ -2,7 +2,7 @@
 import json
 import storage
 import ./play { Bookmark, Play }
-import ./progress { Progress }
+import ./progress { Progress, Stars }
 import ./ravine_id { RavineId }
 
 live progress_slot = storage.slot("progress", Progress {})
@@ -14,6 +14,13 @@ live muted_slot = storage.slot("muted", false)
 pub live so_far = @progress_slot.value
 pub live on_high_road = @high_road_slot.value
 pub live is_muted = @muted_slot.value
+
+pub fn stars_at(id: RavineId) -> Stars {
+  match id {
+    :numbered(number) => @so_far.stars(number)
+    :high(number) => @on_high_road.stars(number)
+  }
+}
 
 pub fn record(play: Play) {
   match play.id {

@@ -14,6 +14,7 @@ li :global(svg) { width: 44px; height: 44px; stroke-width: 1; }
 
 .choices { display: grid; grid-template-columns: 1fr auto 1fr; place-items: center start; gap: 28px; }
 .brass { grid-column: 2; }
+.high-road { grid-area: 1 / 1; justify-self: end; color: var(--gold); }
 
 @media (max-width: 899px), (max-height: 500px) {
   .choices { display: flex; flex-wrap: wrap; justify-content: center; gap: 12px; }

@@ -1,6 +1,7 @@
 // What takes the place of the cards once he's across.
 import icons { Icon }
 import ../game
+import ../high_road
 import ../progress { Award }
 
 pub view CurtainCall(award: Award) {
@@ -19,6 +20,11 @@ pub view CurtainCall(award: Award) {
       <button class="brass" autofocus on.click={game.go_on()}>
         if game.is_home { "Encore!" } else { "Next ravine" }
       </button>
+      if game.is_home {
+        <button class="high-road" on.click={game.take_high_road()}>
+          <Icon name={icons.mountain}/>{high_road.title}
+        </button>
+      }
       <button on.click={game.begin()}><Icon name={icons.rotate_ccw}/>"Play again"</button>
     </div>
   </section>

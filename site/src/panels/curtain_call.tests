@@ -1,5 +1,7 @@
 import test_tabs { BrowserTab, css, open_blank_tab, open_tab }
-import ../playing { lie_for_2, lie_for_3, ravine_name, say }
+import ../playing { cross, lie_for_2, lie_for_3, nose, ravine_name, say }
+import ../ravine_id { RavineId }
+import ../road
 
 with test_tabs
 
@@ -43,4 +45,36 @@ test "the game can be played though its storage is damaged and full" {
   tab.set_storage_full(true)
   for sentence in [lie_for_3, lie_for_2] { say(tab, sentence) }
   expect stars_won(tab).size == 3
+}
+
+fn visit_and_cross(tab: BrowserTab, id: RavineId) {
+  tab.visit("/?ravine={id.label()}")
+  cross(tab, road.level_of(id).ravine.puzzle)
+}
+
+fn choices(tab: BrowserTab) -> List<Text> { tab.texts(css(".choices button")) }
+
+test "home offers the High Road's first uncrossed ravine, and its last leads to the open road's" {
+  set_time_limit(120s)
+  tab = open_blank_tab()
+  visit_and_cross(tab, :high(1))
+  visit_and_cross(tab, :numbered(20))
+  expect choices(tab) == ["Encore!", "The High Road", "Play again"]
+  tab.double_click("The High Road")
+  expect tab.address() == "/?ravine=H2" and nose(tab) == "1 ft"
+
+  visit_and_cross(tab, :numbered(21))
+  expect choices(tab) == ["Next ravine", "Play again"]
+  visit_and_cross(tab, :high(30))
+  tab.click("Next ravine")
+  expect tab.address() == "/?ravine=22"
+}
+
+test "H20 isn't home, and leads to H21 though that has been crossed" {
+  tab = open_blank_tab()
+  tab.store(:local, "high-road", `{"best":[[21,3]]}`)
+  visit_and_cross(tab, :high(20))
+  expect choices(tab) == ["Next ravine", "Play again"] and not tab.has_text(css("h2"), "Home")
+  tab.click("Next ravine")
+  expect tab.address() == "/?ravine=H21"
 }

@@ -22,7 +22,7 @@ pub view Menu() {
   </button>
   if game.leaflet == :help { <Leaflet title="How to Play"><Help/></Leaflet> }
   if game.leaflet == :playbill {
-    <Leaflet title="The Ravines"><Playbill on.pick={game.go_to(:numbered(value))}/></Leaflet>
+    <Leaflet title="The Ravines"><Playbill on.pick={game.go_to(value)}/></Leaflet>
   }
 }
 

@@ -1,4 +1,5 @@
 .total { margin: 0 0 10px; color: var(--faded); }
+section + .total { margin-top: 20px; }
 section { display: grid; grid-template-columns: 8rem repeat(4, 1fr); gap: 8px; margin: 8px 0 0; }
 h3 { align-self: center; margin: 0; font-size: 1rem; font-style: italic; font-weight: normal; line-height: 1.2; }
 
@@ -25,7 +26,7 @@ h3 { align-self: center; margin: 0; font-size: 1rem; font-style: italic; font-we
 .stars { display: flex; height: 1.15em; color: #ffe2c455; content-visibility: auto; }
 .won :global(svg) { color: var(--gold); fill: currentColor; }
 
-/* When the encores run to several rows, each begins clear of the headings' column. */
+/* When a section runs to several rows, each begins clear of the headings' column. */
 @media (min-width: 900px) {
   .ticket:nth-of-type(4n + 1) { grid-column: 2; }
 }

@@ -1,13 +1,17 @@
 // The list of ravines, with the stars won at each. Any of them can be played.
 import icons { Icon }
 import ../game
+import ../high_road
 import ../level { Act }
+import ../ravine_id { RavineId, high_road_length }
 import ../road
 import ../saved
 import ../story
 
-pub view Playbill(on.pick: Int) {
+pub view Playbill(on.pick: RavineId) {
   live story_stars = List.filled_by(story.levels.size, i => Int(saved.so_far.stars(i + 1))).sum()
+  live high_stars =
+    List.filled_by(high_road_length, i => Int(saved.on_high_road.stars(i + 1))).sum()
   live encores = saved.so_far.listed(story.levels.size + 1)
 
   <p class="total">"{@story_stars} of the story’s {3 * story.levels.size} stars"</p>
@@ -16,30 +20,37 @@ pub view Playbill(on.pick: Int) {
       <h3>{act.title}</h3>
       for i, it in story.levels key i {
         if it.heading == act.title {
-          <Ticket number={i + 1} name={it.name} on.pick={on.pick(i + 1)}/>
+          <Ticket id={:numbered(i + 1)} name={it.name} on.pick={on.pick(value)}/>
         }
       }
     </section>
   }
+  <p class="total">"{@high_stars} of the High Road’s {3 * high_road_length} stars"</p>
+  <section>
+    <h3>{high_road.title}</h3>
+    for number in 1..=high_road_length {
+      <Ticket id={:high(number)} name={high_road.level_at(number).name} on.pick={on.pick(value)}/>
+    }
+  </section>
   <section>
     <h3>"Encore"</h3>
     for number in @encores {
       name = if saved.so_far.stars(number) > 0 { road.name_at(number) } else { "The Open Road" }
-      <Ticket number={number} name={name} on.pick={on.pick(number)}/>
+      <Ticket id={:numbered(number)} name={name} on.pick={on.pick(value)}/>
     }
   </section>
 }
 
-view Ticket(number: Int, name: Str, on.pick) {
-  live stars = saved.so_far.stars(number)
+view Ticket(id: RavineId, name: Str, on.pick: RavineId) {
+  live stars = saved.stars_at(id)
 
   <button
     class="plain ticket"
-    aria-label="{number}. {name}, {@stars} of 3 stars"
-    aria-current={if game.id == :numbered(number) { "true" }}
-    on.click={on.pick()}
+    aria-label="{id.label()}. {name}, {@stars} of 3 stars"
+    aria-current={if id == game.id { "true" }}
+    on.click={on.pick(id)}
   >
-    <span>"{number}. {name}"</span>
+    <span>"{id.label()}. {name}"</span>
     <span class="stars">
       for star in 0..3 {
         <span class.won={star < @stars}><Icon name={icons.star}/></span>

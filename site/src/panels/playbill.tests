@@ -6,7 +6,7 @@ with test_tabs
 test "any ravine can be picked, and the line waits meanwhile" {
   tab = open_tab("/")
   tab.click("Ravines")
-  expect tab.count(css(".ticket")) == 21 and tab.is_visible("0 of the story’s 60 stars")
+  expect tab.count(css(".ticket")) == 51 and tab.is_visible("0 of the story’s 60 stars")
   wait(4s)
   tab.click("Close")
   expect in_spotlight(tab) == lie_for_3
@@ -88,4 +88,32 @@ test "the encores line up with the story's tickets, however long their numbers" 
     lefts = tab.bounding_boxes(css(".ticket")).map(box => box.x.to_int())
     expect Set.of(lefts).size == columns and not tab.overflows_horizontally(css(".ticket, dialog"))
   }
+}
+
+test "the High Road is listed between the story and the encores, and any of it can be picked" {
+  tab = open_tab("/?ravine=H7")
+  tab.click("Ravines")
+  labels = tab.texts(css(".ticket")).map(text => "{text.cut('.').0}")
+  expect labels == List.filled_by(20, i => "{i + 1}") + List.filled_by(30, i => "H{i + 1}") + ["21"]
+  expect tab.texts(css(".ticket[aria-current]")) == ["H7. Bleat and Caw"]
+  expect tab.texts(css(".total, dialog h3"))[6..]
+    == ["0 of the High Road’s 90 stars", "The High Road", "Encore"]
+  tab.click("H30. The Tallest Tale, 0 of 3 stars")
+  expect tab.address() == "/?ravine=H30" and ravine_name(tab) == "H30. The Tallest Tale"
+}
+
+test "the story and the High Road each count their own stars, whichever tab won them" {
+  (one, other, third) = (open_tab("/?ravine=H1"), open_tab("/?ravine=H30"), open_tab("/?ravine=2"))
+  cross(one, high_road.level_at(1).ravine.puzzle)
+  one.click("Ravines")
+  expect one.texts(css(".total")) == ["0 of the story’s 60 stars", "3 of the High Road’s 90 stars"]
+  expect one.is_visible("1. Fibber’s Ditch, 0 of 3 stars")
+  expect one.is_visible("H1. Ampersand Pass, 3 of 3 stars")
+
+  other.click("Ask the cricket")
+  cross(other, high_road.level_at(30).ravine.puzzle)
+  cross(third, story.levels[1].ravine.puzzle)
+  expect one.texts(css(".total")) == ["3 of the story’s 60 stars", "5 of the High Road’s 90 stars"]
+  expect one.is_visible("H2. Ditherer’s Fork, 0 of 3 stars")
+  expect one.texts(css(encore)) == ["21. The Open Road"]
 }
