@@ -16,6 +16,7 @@
   --ink: #33221a;
   --lie: #b92f2f;
   --truth: #1f6a8c;
+  --song: #bff0c9;
 }
 
 body { background: var(--house); }

@@ -49,6 +49,10 @@ CHANGED_PARTS = """async (kind, before, after, plainChange) => {
 def count_seen(tab, ravine, style=""):
     tab.visit(f"/?ravine={ravine}")
     tab.run(ADD_STYLE, style)
+    return count_seen_now(tab)
+
+
+def count_seen_now(tab):
     tab.run(HOLD_STILL)
     counts = {}
     before = tab.call("Page.captureScreenshot")["data"]
@@ -79,6 +83,14 @@ with open_tab() as tab:
     # One ravine under each of the other skies, and then one that has five of everything.
     for ravine in [7, 10, 16, 20, 408]:
         expect(f"ravine {ravine}", count_seen(tab, ravine), count_judged(tab))
+
+    # H3's first card is sung, and the sheep that it draws has to be seen too.
+    before_song = {"crow": 1, "tree": 3, "sheep": 4, "cloud": 2}
+    expect("ravine H3", count_seen(tab, "H3"), before_song)
+    tab.visit("/?ravine=H3")
+    tab.run("() => document.querySelector('.say').click()")
+    tab.wait_for("document.querySelector('.bubble.song')")
+    expect("after a song, ravine H3", count_seen_now(tab), {**before_song, "sheep": 5})
 
     # The check itself has to notice each kind go.
     for kind in KINDS:

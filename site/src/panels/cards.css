@@ -58,6 +58,8 @@
 .offer[aria-current] { background: #fff9e8; box-shadow: 0 0 0 3px var(--gold); scale: 1.07; }
 .offer.shout { background: #38324d; color: var(--paper); font-style: italic; }
 .offer.shout[aria-current] { background: #494069; }
+.offer.song { border-radius: 18px; background: #8fc9a0; }
+.offer.song[aria-current] { background: var(--song); }
 
 .mark {
   display: flex;
@@ -74,6 +76,8 @@
 }
 
 .shout .mark { background: var(--paper); color: var(--ink); }
+.song .mark { background: #1d4d33; }
+.song .fuse { inset-inline: 14px; }
 
 .fuse {
   position: absolute;

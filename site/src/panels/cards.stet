@@ -34,6 +34,7 @@ view HangingCard(card: Card, index: Int) {
   <button
     class="plain offer"
     class.shout={card.voice == :shouted}
+    class.song={card.voice == :sung}
     style.--index={index}
     aria-current={if @is_current { "true" }}
     tabindex="-1"
@@ -42,6 +43,7 @@ view HangingCard(card: Card, index: Int) {
     <span class="words">{wording.sentence(card)}</span>
     <span class="mark">
       if card.voice == :shouted { <Icon name={icons.megaphone} aria-label="Shouted"/> }
+      if card.voice == :sung { <Icon name={icons.music}/> }
       " {card.mark} ft"
     </span>
     if @is_current and game.is_rolling {

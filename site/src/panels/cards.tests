@@ -58,3 +58,10 @@ test "the cards can run out" {
   expect nose(tab) == "5 ft"
   expect tab.is_visible("He has nothing left to say.") and tab.is_disabled("Say it")
 }
+
+test "a sung card and a shouted one are each marked as such" {
+  tab = open_tab("/?ravine=H7")
+  expect tab.texts(css(".offer.song .words")).map(text => text.ends_with(" ♪")) == [true]
+  expect tab.texts(css(".offer.shout .words")).map(text => text.ends_with("!")) == [true]
+  expect tab.count(css(".song .mark svg")) == 1 and tab.count(css(".mark svg")) == 2
+}

@@ -16,6 +16,13 @@ pub view Help() {
         <li><b>"A truth"</b> " takes that length away, or all the nose there is."</li>
         <li>"A statement is judged " <b>"just before"</b> " it’s spoken, so the order matters."</li>
         <li><b>"A dark card"</b> " is shouted, and afterward one crow flies off."</li>
+        <li>
+          <b>"A green card"</b> " is sung, and afterward one more sheep wanders in, up to five."
+        </li>
+        <li>
+          <b>"A joined card"</b>
+          " is one remark, and mentions whatever either half does. With “and” it’s true only if both halves are, and with “or” if either is, or both."
+        </li>
         <li>"Each card can be said once. Those that you let pass come round again."</li>
       </ul>
       <p>

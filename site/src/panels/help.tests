@@ -28,3 +28,15 @@ test "the help says that an attempt and its hint are kept" {
   tab.click("How to play")
   expect tab.has_text(css(".help"), "attempt is kept when you leave or reload, and so is its hint")
 }
+
+test "the help explains joining and singing" {
+  tab = open_tab("/")
+  tab.click("How to play")
+  for rule in [
+    "“and” it’s true only if both halves are",
+    "“or” if either is, or both",
+    "is sung, and afterward one more sheep",
+  ] {
+    expect tab.has_text(css(".help"), rule)
+  }
+}

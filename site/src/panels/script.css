@@ -32,6 +32,7 @@
 
 .bubble.parting { animation: pop 0.3s, pop 0.3s 1.6s reverse forwards; }
 .bubble.shout { background: #38324d; color: var(--paper); font-style: italic; }
+.bubble.song { background: var(--song); }
 
 .verdict {
   padding: 0.25em 0.5em;

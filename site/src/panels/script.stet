@@ -9,6 +9,7 @@ pub view SpeechBubble(turns: [Turn]) {
         class="bubble"
         class.parting={turn.after().is_spanned()}
         class.shout={turn.card().voice == :shouted}
+        class.song={turn.card().voice == :sung}
         key={turns.size}
       >
         <span>"{wording.sentence(turn.card())} "</span>

@@ -32,7 +32,7 @@ pub view Stage(attempt: Attempt, sky: Sky, is_home: Bool) {
     <Crows at_first={attempt.ravine.puzzle.scene.crows} count={@scene.crows}/>
     <Nose length={@scene.nose} span={@span}/>
     <Puppet puzzle={attempt.now} walk={@walk}/>
-    <Flock count={@scene.sheep}/>
+    <Flock at_first={attempt.ravine.puzzle.scene.sheep} count={@scene.sheep}/>
     if attempt.now.is_spanned() { <Confetti/> }
     <Curtains/>
   </svg>

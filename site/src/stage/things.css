@@ -19,8 +19,12 @@
 .crown { fill: var(--leaves); }
 .sheep-head { animation: graze 7s ease-in-out infinite; }
 
+/* A sheep that a song has drawn is in its place before the next press can count. */
+.newcomer { animation: wander 0.5s ease-out; }
+
 @keyframes sway { from { rotate: -3deg; } to { rotate: 3deg; } }
 @keyframes lean { from { rotate: -1deg; } to { rotate: 1deg; } }
 @keyframes hover { to { translate: 0 7px; } }
 @keyframes flap { to { scale: 1 0.35; } }
+@keyframes wander { from { translate: -40px 14px; opacity: 0; } 30% { opacity: 1; } }
 @keyframes graze { 0%, 55%, 100% { rotate: 0deg; } 65%, 90% { rotate: 28deg; } }

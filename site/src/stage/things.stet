@@ -59,21 +59,23 @@ pub view Trees(count: Count) {
   }
 }
 
-pub view Flock(count: Count) {
+pub view Flock(at_first: Count, count: Count) {
   for i in 0..count {
     (x, y) = sheep_places[i]
     // Each sheep faces the ravine, to watch.
     <g class="sheep" transform="translate({x} {y}) scale({if x < 500 { 1 } else { -1 }} 1)">
-      <path d="M-12 0v14M9 0v14" stroke="#33293a" stroke-width="5" stroke-linecap="round"/>
-      <path
-        d="M-20 1a9 9 0 0 1-2-17 10 10 0 0 1 15-8 10 10 0 0 1 17 1 9 9 0 0 1 11 13 9 9 0 0 1-10 13 10 10 0 0 1-16 1 10 10 0 0 1-15-3z"
-        fill="#fffaf0"
-        stroke="#cdbfa8"
-        stroke-width="1.5"
-      />
-      <g class="sheep-head" style.animation-delay="{-1700 * i}ms">
-        <path d="M17-22l-9 2 7 5q0 13 11 13 8-1 7-9-3-14-16-11z" fill="#33293a"/>
-        <circle cx="25" cy="-14" r="2.2" fill="#fff"/>
+      <g class.newcomer={i >= at_first}>
+        <path d="M-12 0v14M9 0v14" stroke="#33293a" stroke-width="5" stroke-linecap="round"/>
+        <path
+          d="M-20 1a9 9 0 0 1-2-17 10 10 0 0 1 15-8 10 10 0 0 1 17 1 9 9 0 0 1 11 13 9 9 0 0 1-10 13 10 10 0 0 1-16 1 10 10 0 0 1-15-3z"
+          fill="#fffaf0"
+          stroke="#cdbfa8"
+          stroke-width="1.5"
+        />
+        <g class="sheep-head" style.animation-delay="{-1700 * i}ms">
+          <path d="M17-22l-9 2 7 5q0 13 11 13 8-1 7-9-3-14-16-11z" fill="#33293a"/>
+          <circle cx="25" cy="-14" r="2.2" fill="#fff"/>
+        </g>
       </g>
     </g>
   }
