@@ -93,7 +93,7 @@ test "on a small phone, the longest line can be stopped without scrolling" {
 const promised_screens = [(375, 667), (844, 390), (900, 700), (960, 600), (1024, 600)]
 
 // The road's ravines differ in layout only by their titles, and the last has the longest number.
-test "every ravine opens with the scene, the spotlight, Say it and Stop wholly on the screen" {
+test "every ravine opens with the scene, the spotlight, Say it, Stop and Take back on the screen" {
   set_time_limit(120s)
   (width, height) = promised_screens[each(0..promised_screens.size)]
   screen = BoundingBox { x: 0.0, y: 0.0, width: F64(width), height: F64(height) }
@@ -101,10 +101,12 @@ test "every ravine opens with the scene, the spotlight, Say it and Stop wholly o
   tab.add_touch_screen()  // This makes the buttons larger.
   tab.set_reduced_motion(true)
   tab.resize(width, height)
-  for number in List.filled_by(21, i => i + 1) + [Int.max_value() - 1] {
-    tab.visit("/?ravine={number}")
-    needed = tab.bounding_boxes(css(".stage, .offer[aria-current], .say, .stop"))
-    expect (width, number, needed.count(box => holds(screen, box))) == (width, number, 4)
+  numbered = List.filled_by(21, i => "{i + 1}") + ["{Int.max_value() - 1}"]
+  labels = each(numbered, List.filled_by(30, i => "H{i + 1}"))
+  for label in labels {
+    tab.visit("/?ravine={label}")
+    needed = tab.bounding_boxes(css(".stage, .offer[aria-current], .say, .stop, .take-back"))
+    expect (width, label, needed.count(box => holds(screen, box))) == (width, label, 5)
   }
 }
 
@@ -123,21 +125,23 @@ test "nothing that the cricket says moves the buttons, on any screen" {
   (width, height) = screens[each(0..screens.size)]
   tab = open_still(1)
   tab.resize(width, height)
-  (buttons, page) = (css(".say, .stop"), css("body"))
-  for number in [1, 20] {
-    tab.visit("/?ravine={number}")
+  (buttons, page) = (css(".say, .stop, .take-back"), css("body"))
+  for label in ["1", "20", "H25"] {
+    tab.visit("/?ravine={label}")
     at_first = tab.bounding_boxes(buttons)
-    expect at_first.count(box => bottom(box) <= F64(height)) == 2
+    [stop, say_it, take_back] = at_first else panic("a button is missing")
+    expect bottom(stop) <= F64(height) and bottom(say_it) <= F64(height)
+    if promised_screens.has((width, height)) { expect bottom(take_back) <= F64(height) }
 
     // He's asked at the start, at a dead end, and when the cards have run out.
     tab.press("s")
     for keys in ["", "right space right space", "right space ".repeat(5)] {
       for key in keys.words() { tab.press(key.utf8_lossy()) }
       page_before = tab.bounding_box(page)
-      expect (number, tab.bounding_boxes(buttons)) == (number, at_first)
+      expect (label, tab.bounding_boxes(buttons)) == (label, at_first)
       tab.press("c")
-      expect (number, tab.bounding_boxes(buttons)) == (number, at_first)
-      expect (number, tab.bounding_box(page)) == (number, page_before)
+      expect (label, tab.bounding_boxes(buttons)) == (label, at_first)
+      expect (label, tab.bounding_box(page)) == (label, page_before)
     }
 
     expect tab.has_text(css(".cricket"), "There’s no way across") and tab.is_disabled("Say it")

@@ -120,11 +120,22 @@
   .offer[aria-current] { scale: 1; }
   .mark { padding: 3px 8px; font-size: 1rem; }
   .fuse { bottom: 1px; }
-  .controls { display: flex; flex-wrap: wrap; column-gap: 6px; }
-  .stop { min-width: 4.4em; }
-  .stop, .undoing button { padding-inline: 7px; }
 
-  /* Say it shares a row with Stop, so that both are in reach. */
+  /* Say it shares a row with Stop and Take back, so that all are in reach. To make room, their
+     words go under their icons. On the narrowest phones, Take back drops to a second row. */
+  .controls { display: flex; flex-wrap: wrap; justify-content: end; column-gap: 6px; }
   .controls .say { flex: 1; min-width: fit-content; padding-inline: 8px; }
-  .undoing { justify-content: end; width: 100%; }
+  .winding, .undoing { gap: 3px; }
+
+  .stop, .undoing button {
+    flex-direction: column;
+    gap: 2px;
+    min-width: 44px;
+    height: 44px;
+    padding: 0 5px;
+    font-size: 0.8125rem;
+    line-height: 1;
+  }
+
+  .winding .icon { height: 44px; }
 }

@@ -73,7 +73,11 @@ view Controls() {
       "Say it"
     </button>
     <div class="undoing">
-      <button disabled={game.attempt.turns.is_empty()} on.click={game.take_back()}>
+      <button
+        class="take-back"
+        disabled={game.attempt.turns.is_empty()}
+        on.click={game.take_back()}
+      >
         <Icon name={icons.undo_2}/>"Take back"
       </button>
       <button
