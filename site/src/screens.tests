@@ -1,6 +1,6 @@
 // What has to be in sight, on screens of every size.
 import test_tabs { BoundingBox, BrowserTab, css, open_blank_tab }
-import ./playing { cross, lie_for_3, open_still, say }
+import ./playing { cross, lie_for_3, open_still, open_still_at, say }
 import ./road
 
 with test_tabs
@@ -65,6 +65,17 @@ test "a narrow phone shows the length on each card" {
   expect tab.bounding_boxes(css(".mark")).all(mark => mark.x + mark.width <= 280.0)
 }
 
+test "on any phone, the longest joined cards can be read in full" {
+  set_time_limit(120s)
+  tab = open_still_at(each("H17", "H25"))
+  for (short, long) in phones {
+    for (width, height) in [(short, long), (long, short)] {
+      tab.resize(width, height)
+      expect (width, can_read_cards(tab, tab.bounding_box(css("body")))) == (width, true)
+    }
+  }
+}
+
 fn expect_no_spill(tab: BrowserTab) {
   for (short, long) in phones {
     for (width, height) in [(short, long), (long, short)] {
@@ -92,8 +103,23 @@ test "on a small phone, the longest line can be stopped without scrolling" {
 
 const promised_screens = [(375, 667), (844, 390), (900, 700), (960, 600), (1024, 600)]
 
+// Each card is on the line and apart from the others, with its words and its mark apart inside it.
+fn can_read_cards(tab: BrowserTab, screen: BoundingBox) -> Bool {
+  (line, cards) = (tab.bounding_box(css(".line")), tab.bounding_boxes(css(".offer")))
+  (words, marks) = (tab.bounding_boxes(css(".words")), tab.bounding_boxes(css(".mark")))
+  for i, card in cards {
+    is_whole = holds(screen, card) and holds(line, card)
+    is_clear = cards.count(other => other.overlaps(card)) == 1 and not words[i].overlaps(marks[i])
+    if not (is_whole and is_clear and holds(card, words[i]) and holds(card, marks[i])) {
+      return false
+    }
+  }
+
+  not tab.overflows_horizontally(css(".words"))
+}
+
 // The road's ravines differ in layout only by their titles, and the last has the longest number.
-test "every ravine opens with the scene, the spotlight, Say it, Stop and Take back on the screen" {
+test "every ravine opens with its scene, its cards, Say it, Stop and Take back on the screen" {
   set_time_limit(120s)
   (width, height) = promised_screens[each(0..promised_screens.size)]
   screen = BoundingBox { x: 0.0, y: 0.0, width: F64(width), height: F64(height) }
@@ -107,6 +133,7 @@ test "every ravine opens with the scene, the spotlight, Say it, Stop and Take ba
     tab.visit("/?ravine={label}")
     needed = tab.bounding_boxes(css(".stage, .offer[aria-current], .say, .stop, .take-back"))
     expect (width, label, needed.count(box => holds(screen, box))) == (width, label, 5)
+    expect (width, label, can_read_cards(tab, screen)) == (width, label, true)
   }
 }
 

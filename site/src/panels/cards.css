@@ -26,7 +26,7 @@
   place-items: center;
   gap: 0;
   width: calc(var(--pitch) - 18px);
-  height: 118px;
+  min-height: 118px;
   padding: 10px 8px;
   border-radius: 6px;
   background: #d5c3a1;
@@ -42,6 +42,16 @@
   transform-origin: top;
   transition: scale 0.3s, background-color 0.3s, box-shadow 0.3s;
   animation: swing 0.7s ease-out;
+}
+
+/* Two statements take twice the words, so they get a wider card and a smaller hand. */
+@media (min-width: 900px) and (min-height: 501px) {
+  .offer.joined {
+    width: calc(var(--pitch) - 14px);
+    padding: 10px 4px 7px;
+    font-size: min(1rem, 0.4rem + 0.8vw);
+    line-height: 1.05;
+  }
 }
 
 /* This is the clothes peg. */
@@ -105,6 +115,7 @@
     top: calc(50% - 17px + (var(--passed) - (var(--size) - 1) / 2) * var(--pitch));
     grid-template: 1fr / 1fr auto;
     justify-items: start;
+    column-gap: 4px;
     width: min(100% - 8px, 30rem);
     height: 34px;
     min-height: 0;
@@ -116,10 +127,11 @@
     animation: none;
   }
 
+  .offer.joined { font-size: min(0.875rem, 3.75vw); }
   .offer::before { content: none; }
   .offer[aria-current] { scale: 1; }
   .mark { padding: 3px 8px; font-size: 1rem; }
-  .fuse { bottom: 1px; }
+  .fuse { bottom: 0; height: 2px; }
 
   /* Say it shares a row with Stop and Take back, so that all are in reach. To make room, their
      words go under their icons. On the narrowest phones, Take back drops to a second row. */
@@ -138,4 +150,9 @@
   }
 
   .winding .icon { height: 44px; }
+}
+
+/* On a phone that's on its side, the cards have only half of the width. */
+@media (max-height: 500px) and (orientation: landscape) {
+  .offer.joined { font-size: min(0.875rem, 2vw); }
 }

@@ -33,6 +33,7 @@ view HangingCard(card: Card, index: Int) {
 
   <button
     class="plain offer"
+    class.joined={card.statement is not :simple(_)}
     class.shout={card.voice == :shouted}
     class.song={card.voice == :sung}
     style.--index={index}
