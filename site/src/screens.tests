@@ -37,6 +37,19 @@ test "nothing beside the stage is cut off, and there is room to read any remark 
   }
 }
 
+// Its second half's evidence quotes the whole of the joined remark before it.
+test "there is room to read the longest joined remark whole, with its evidence" {
+  tab = open_still_at("H17")
+  say(tab, "My nose is longer than 9 feet, and I just mentioned the sheep ♪")
+  say(tab, "There are more clouds than sheep, or I just mentioned my nose!")
+  for (width, height) in [(900, 700), (960, 600), (1024, 600), (1366, 650), (1920, 1080)] {
+    tab.resize(width, height)
+    room = tab.bounding_box(css(".script")).height
+    remarks = tab.bounding_boxes(css(".script li"))
+    expect (width, remarks.count(remark => remark.height <= room)) == (width, 2)
+  }
+}
+
 test "a large phone on its side shows the button that says a card" {
   tab = open_still(1)
   tab.resize(932, 430)

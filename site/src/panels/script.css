@@ -48,6 +48,10 @@
 
 /* Beside the stage it scrolls, however much has been said, and always has room for one remark. */
 .script { flex: 1; contain: size; min-height: 5.75rem; padding: 0 14px; overflow-y: auto; scrollbar-width: thin; outline-offset: -2px; }
+
+/* A joined remark needs more, and gets as much of that as leaves the buttons on the screen. */
+.roomy { min-height: clamp(5.75rem, 100dvh - 548px, 8.75rem); }
+
 .script p { margin: 12px 0; color: var(--faded); font-style: italic; text-align: center; }
 ol { margin: 0; padding: 0; list-style: none; }
 
@@ -64,6 +68,11 @@ li {
 
 li + li { border-top: 1px solid #fff1; }
 li > :nth-child(even) { justify-self: end; }
+
+/* Two halves' evidence takes the whole width, so the lengths move up under the verdict. */
+.joined q { grid-row: span 2; }
+.joined .evidence { grid-area: 3 / 1 / auto / span 2; }
+
 small { color: var(--faded); font-size: 0.85rem; }
 
 @media (max-width: 899px), (max-height: 500px) {

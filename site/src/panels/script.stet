@@ -19,12 +19,18 @@ pub view SpeechBubble(turns: [Turn]) {
   </div>
 }
 
-pub view Script(turns: [Turn]) {
-  <section class="script" aria-label="What he has said" tabindex="0" follow={turns.size}>
+pub view Script(turns: [Turn], is_roomy: Bool) {
+  <section
+    class="script"
+    class.roomy={is_roomy}
+    aria-label="What he has said"
+    tabindex="0"
+    follow={turns.size}
+  >
     if turns.is_empty() { <p>"He hasn’t said a word."</p> }
     <ol>
       for i, turn in turns key i {
-        <li>
+        <li class.joined={turn.card().statement is not :simple(_)}>
           <q>{wording.sentence(turn.card())}</q>
           <Verdict turn={turn}/>
           <small class="evidence">

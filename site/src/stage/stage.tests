@@ -1,5 +1,5 @@
 import test_tabs { BoundingBox, BrowserTab, css }
-import ../playing { in_sight, open_still, say }
+import ../playing { in_sight, open_still, open_still_at, say }
 
 with test_tabs
 
@@ -81,13 +81,18 @@ test "on a full stage, each thing is big enough to count, and nothing covers it"
 }
 
 test "the longest remark hides nothing that has to be counted, on any size of screen" {
-  tab = open_still(4)
-  say(tab, "The sheep and clouds are equal in number.")
+  (label, remark, things) = each(
+    ("4", "The sheep and clouds are equal in number.", 13),
+    ("H17", "My nose is longer than 9 feet, and I just mentioned the sheep ♪", 12),
+  )
+  tab = open_still_at(label)
+  say(tab, remark)
   phones = [(320, 640), (360, 740), (390, 800), (568, 320), (844, 390)]
   for (width, height) in phones[..] + [(560, 800), (562, 800), (900, 700), (1920, 1080)] {
     tab.resize(width, height)
     (bubble, stage) = (tab.bounding_box(css(".bubble")), tab.bounding_box(css(".stage")))
-    expect (width, in_sight(tab, countable).count(box => not box.overlaps(bubble))) == (width, 13)
+    expect (width, in_sight(tab, countable).count(box => not box.overlaps(bubble)))
+      == (width, things)
     expect bubble.y + bubble.height <= stage.y + stage.height
   }
 }
