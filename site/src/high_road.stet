@@ -5,7 +5,7 @@ import ./puzzle { Card, Mark, Puzzle }
 import ./ravine { Ravine }
 import ./ravine_id { HighNumber }
 import ./statement { Feet, Scene, Statement }
-import ./tightrope { Tightrope }
+import ./tightrope { Tightrope, has_one_shortest_way, is_crossable_by_lies }
 
 pub const title = "The High Road"
 
@@ -462,7 +462,12 @@ const tightropes: List<Tightrope> = [
   ),
 ]
 
-pub fn level_at(number: HighNumber) -> Level { tightropes[number - 1].level() }
+pub fn level_at(number: HighNumber) -> Level {
+  claim has_one_shortest_way(result.ravine) and not is_crossable_by_lies(result.ravine.puzzle)
+  claim result.ravine.puzzle.scene.previous is none and result.ravine.puzzle.span <= 20
+
+  tightropes[number - 1].level()
+}
 
 fn level(
   sky: Sky,

@@ -69,9 +69,9 @@ pub fn Play.resume(id: RavineId, bookmark: Bookmark?) -> Play {
 // Leaving and coming back changes nothing about an unfinished attempt, and doesn't forget its hint.
 pub proof fn comes_back_as_left(left: Play) {
   require not left.is_across()
-
-  spec back = Play.resume(left.id, left.bookmark())
-  claim back.attempt == left.attempt and back.had_hint == left.had_hint
+  claim if Play.resume(left.id, left.bookmark()) returns back {
+    back.attempt == left.attempt and back.had_hint == left.had_hint
+  }
 }
 
 // A new attempt on the same ravine. It has had no hint, so it can only follow a crossing.
