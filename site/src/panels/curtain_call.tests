@@ -1,4 +1,4 @@
-import test_tabs { BrowserTab, css, open_blank_tab, open_tab }
+import test_tabs { BrowserTab, css, open_blank_tab, open_tab, wait }
 import ../playing { cross, lie_for_2, lie_for_3, nose, ravine_name, say }
 import ../ravine_id { RavineId }
 import ../road
@@ -68,6 +68,16 @@ test "home offers the High Road's first uncrossed ravine, and its last leads to 
   visit_and_cross(tab, :high(30))
   tab.click("Next ravine")
   expect tab.address() == "/?ravine=22"
+}
+
+test "The High Road can be chosen by the keyboard, and the keys go on working there" {
+  tab = open_blank_tab()
+  visit_and_cross(tab, :numbered(20))
+  tab.press_in("The High Road", each("enter", "space"))
+  expect tab.address() == "/?ravine=H1" and nose(tab) == "1 ft"
+  wait(600ms)
+  tab.press("space")
+  expect nose(tab) == "8 ft"
 }
 
 test "H20 isn't home, and leads to H21 though that has been crossed" {
