@@ -4,7 +4,7 @@ A puzzle in a toy theater. A wooden puppet crosses ravines by lying until his no
 
 Statements pass by on a line, and **Say it** (or the space bar) speaks the one in the spotlight. They start with crows and trees, and move on to his own nose and his previous remark, so the order comes to matter. You can stop the line, take a remark back, or ask the cricket for a hint. **How to play** lists the keys.
 
-Twenty ravines lead home, and an endless road of generated ones follows. An address such as `/?ravine=1883` opens the same puzzle for everyone. Your stars are kept in the browser, and so is your place in each ravine.
+Twenty ravines lead home, and an endless road of generated ones follows. The High Road has thirty harder ones, H1 to H30, whose cards may join two statements or be sung. An address such as `/?ravine=1883` or `/?ravine=H7` opens the same puzzle for everyone. Your stars are kept in the browser, and so is your place in each ravine.
 
     stet run --watch     # serves the page, and prints its address
     stet test            # runs the tests, for which it needs Chromium
@@ -58,18 +58,20 @@ On the High Road:
 
 These hold for every puzzle and every order of play, for calls that return.
 
-- **Judging** (statement.stet, meaning.stet). Each statement's verdict matches a separate account of what it means, and verdicts agree with each other: of "more", "fewer" and "equal", say, just one is true. The proof stops short of the card's English.
-- **Speaking** (puzzle.stet). The verdict comes from the scene before the remark. The nose changes as the rules say, so it grows at every lie and never at a truth. Only that card is used up, and the scenery changes only by a shout's crow. Only an exact nose fits.
+- **Judging** (statement.stet, meaning.stet). Each statement's verdict matches a separate account of what it means, and verdicts agree with each other: of "more", "fewer" and "equal", say, just one is true. That includes joined cards, whose verdict agrees with those of their halves, and which mention whatever either half does. The proof stops short of the card's English.
+- **Speaking** (puzzle.stet). The verdict comes from the scene before the remark. The nose changes as the rules say, so it grows at every lie and never at a truth. Only that card is used up, and the scenery changes only by a shout's crow or a song's sheep, after the verdict. Only an exact nose fits.
 - **The past stays put** (attempt.stet). A later remark changes no earlier one. Taking one back, or starting over, restores the puzzle just as it was.
-- **Every ravine can be spanned** (ravine.stet, solver.stet, road.stet). The solver always ends, it finds a way across whenever there is one, and there's none shorter. It's run on each puzzle as that becomes a ravine, and an attempt can be made on nothing else. A numbered ravine is at most 20 feet wide, and starts with no previous remark.
-- **The attempt is on the ravine of its number** (play.stet), whatever moves are made. The number that follows it is always one that a link can give (road.stet).
+- **Every ravine can be spanned** (ravine.stet, solver.stet, road.stet). The solver always ends, it finds a way across whenever there is one, and there's none shorter. It's run on each puzzle as that becomes a ravine, and an attempt can be made on nothing else. Every ravine is at most 20 feet wide, and starts with no previous remark.
+- **A High Road ravine has one shortest way, and none by lies alone** (tightrope.stet, road.stet). All thirty are checked for that as the page is built, and one that failed would stop the build. The check is proved to miss no way across.
+- **The attempt is on the ravine of its label,** such as 7 or H7 (play.stet), whatever moves are made. A label reads back as its own ravine, no two ravines share one, and a High Road ravine has no other spelling (ravine_id.stet).
+- **What comes next** (road.stet) is always a ravine that a link can give. The High Road is entered at its first uncrossed ravine, goes up by one, and comes down at the open road's first uncrossed. That the buttons go there, and by the right road's stars, is only tested.
 - **A crossing is final** (play.stet). No move changes an attempt once he's across.
 - **Coming back** (attempt.stet, play.stet, saved.stet). Resuming from an unfinished attempt's bookmark gives that attempt, with every remark, and with its hint. Any other bookmark gives the position that saying its cards gives, or a fresh ravine. He's never across on arrival, the line is at its first card, and no hint is on show. Keeping an attempt writes only that ravine's own key, and so touches no stars. That the page keeps the bookmark at the right moves, and reads it back, is only tested.
 - **A move does what it says** (play.stet, line.stet). Speaking says the card in the spotlight, unless he's across or has no cards. Each step of the line brings the next card, and after the last the first. Which key or button makes which move is only tested, and so is which presses are dropped as doubles.
 - **The cricket's hints are right** (hint.stet, play.stet). He has one until you're across. A card that he picks is on a shortest way across. He sends you back only from a dead end, and only as far as is needed. A hint that's on show is about the present position, and has cost its star.
-- **Stars** (progress.stet, play.stet). They're won just when he's across. The second is missed just when there's a shorter way, and the third just when the cricket has helped in this attempt. No move forgets that he has. Adding them keeps the better of the old and new, under that ravine's number, and changes no other's. That the page does save them at each crossing is only tested.
+- **Stars** (progress.stet, play.stet). They're won just when he's across. The second is missed just when there's a shorter way, and the third just when the cricket has helped in this attempt. No move forgets that he has. Adding them keeps the better of the old and new, under that ravine's number, and changes no other's. That the page does save them at each crossing, and keeps the High Road's apart from the rest, is only tested.
 - **The list of encores** (progress.stet) has each crossed ravine and the first uncrossed one, in order and once each, and no other. What's drawn for each is only tested.
-- **Time changes no scene** (game.stet, app.stet). The line's timer only winds it, which changes nothing else. The compiler checks that the other moves come only from the keyboard's handler and the panels that have their buttons, that only a new address or a return to the page opens a ravine, that only going to a ravine or filling in its number changes the address, and that only saved.stet's three functions write to storage. It wouldn't notice a timer that was put inside one of those panels, or one that called the keyboard's handler. Only tests look for those, by waiting ten minutes with the line rolling and a week with it stopped.
+- **Time changes no scene** (game.stet, app.stet). The line's timer only winds it, which changes nothing else. The compiler checks that the other moves come only from the keyboard's handler and the panels that have their buttons, that only a new address or a return to the page opens a ravine, that only going to a ravine or filling in its label changes the address, and that only saved.stet's three functions write to storage. It wouldn't notice a timer that was put inside one of those panels, or one that called the keyboard's handler. Only tests look for those, by waiting ten minutes with the line rolling and a week with it stopped.
 
 The types keep two more rules: a length is a whole number that's never negative, and a statement is judged from a `Scene`, which holds nothing about the future.
 
@@ -77,12 +79,13 @@ A `require` or a `where` that the compiler can't prove, such as that a clicked c
 
 ## What's only tested
 
-- **A card's words say what's judged,** never refer to the future, and get the right evidence. reader.tests judges a sentence by its English alone. It's compared with the game on all scenery, noses up to 64 feet and every kind of previous remark, and on generated cards.
-- **A number keeps its ravine.** golden/ravines.txt records the story, the road's first 100 and five far along it. If that test fails, mend the code and not the file.
+- **A card's words say what's judged,** never refer to the future, and get the right evidence. reader.tests judges a sentence by its English alone. It's compared with the game on all scenery, noses up to 64 feet and every kind of previous remark, on joined pairs of every kind, and on generated cards.
+- **A number keeps its ravine.** golden/ravines.txt records the story, the road's first 100 and five far along it, and golden/high_road.txt records H1 to H30. If either test fails, mend the code and not the file.
+- **The High Road is built to its plan.** high_road.tests checks each ravine's cards and its shortest way. audience.tests also reads all thirty off the page and tries every order of their cards, to find one shortest way of the right length, and a truth in every way.
 - **The road's generator finds a ravine.** It tries puzzles until the solver accepts one, and is tested on the first 200 numbers and on random ones.
-- **The picture shows the scene.** Tests count what's in sight, and check that nothing covers it, on phones too. test/picture.py also counts by pixels, and fails if a thing is transparent or hardly differs from its background. It looks only at how six ravines open, under all five skies, on a desktop's screen.
-- **The page follows the rules.** audience.tests plays five ravines by what can be seen, against a model that uses none of the game's code. It compares the scene, the spotlight, the transcript, the hints and the saved stars, across reloads and visits elsewhere. Other tests cover the ruler, the keys, quick and double presses, several tabs, bad links, and damaged or full storage, and one plays the whole story. After every event in them, the address has to name the ravine that's open. test/back.py tries Back to a page that the browser has kept in memory.
-- **It fits the screen.** At the five sizes above, the whole story and two of the road's ravines open with the buttons in reach, and on ravines 1 and 20 the cricket doesn't move them. On other phones from 280 pixels wide, either way up, the scene, the spotlight and **Say it** fit on the screen together, though that may take a scroll, and nothing runs off the side. On larger screens, nothing beside the stage is cut off. Enlarged text was checked only by eye.
+- **The picture shows the scene.** Tests count what's in sight, and check that nothing covers it, on phones too. test/picture.py also counts by pixels, and fails if a thing is transparent or hardly differs from its background. It looks only at how seven ravines open, under all five skies, and at the sheep that a song draws on H3, on a desktop's screen.
+- **The page follows the rules.** audience.tests plays seven ravines, two of them on the High Road, by what can be seen, against a model that uses none of the game's code. It compares the scene, the spotlight, the transcript, the hints and the saved stars, across reloads and visits elsewhere. Other tests cover the ruler, the keys, quick and double presses, several tabs, bad links, and damaged or full storage, and one plays the whole story. After every event in them, the address has to name the ravine that's open. test/back.py tries Back to a page that the browser has kept in memory.
+- **It fits the screen.** At the five sizes above, the whole story, all of the High Road and two of the open road's ravines open with the buttons in reach and each card's words inside it, and on ravines 1, 20 and H25 the cricket doesn't move the buttons. On other phones from 280 pixels wide, either way up, the scene, the spotlight and **Say it** fit on the screen together, though that may take a scroll, the longest joined cards can be read, and nothing runs off the side. On larger screens, nothing beside the stage is cut off. Enlarged text was checked only by eye. The words were measured in Liberation Serif, and a device may have a wider font.
 
 The animations were checked only by eye. With 1,000 ravines crossed, the list was timed by hand, and opens in about half a second. Tests check that notes are played, and are stopped when the sound is turned off, but not how they sound.
 
@@ -93,7 +96,7 @@ It's all in site/src, apart from the scripts in test/.
 | | |
 |-|-|
 | The rules, with no vars or views | statement, meaning, wording, puzzle, solver, ravine, attempt, hint, line, progress, play |
-| The ravines | level, story, road |
+| The ravines | ravine_id, level, story, road, tightrope, high_road |
 | The state, input and sound | game, saved, keyboard, sound |
 | The views | app, stage/ for the SVG, and panels/ for the HTML around it |
 
