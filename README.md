@@ -2,7 +2,7 @@
 
 A puzzle in a toy theater. A wooden puppet crosses ravines by lying until his nose is exactly long enough to be a bridge.
 
-Statements pass by on a line, and **Say it** (or the space bar) speaks the one in the spotlight. They start with crows and trees, and move on to his own nose and his previous remark, so the order comes to matter. You can stop the line, take a remark back, or ask the cricket for a hint. **How to play** lists the keys.
+Statements pass by on a line, and **Say it** (or the space bar) speaks the one in the spotlight. They start with crows and trees, and move on to his own nose and his previous remark, so the order comes to matter. You can stop the line, take the last remark back, strike out any one, or ask the cricket for a hint. **How to play** lists the keys.
 
 Twenty ravines lead home, and an endless road of generated ones follows. The High Road has thirty harder ones, H1 to H30, whose cards may join two statements or be sung. An address such as `/?ravine=1883` or `/?ravine=H7` opens the same puzzle for everyone. Your stars are kept in the browser, and so is your place in each ravine.
 
@@ -31,10 +31,14 @@ Where the brief is silent:
 - Until he has spoken, any statement about his previous remark is false. If that's half of a card, the whole may still be true.
 - A card is spoken, shouted or sung. A dark card is shouted. Once it has been judged, it scares off one crow, if there are any.
 - A green card is sung, and ends in " ♪". Once it has been judged, one more sheep wanders in, unless there are five already. Singing doesn't itself mention the sheep.
+- Until he's across, each remark in the transcript has a × that strikes it out. Its card returns to its old place on the line, in the spotlight. The later remarks are said again in order, and so are judged afresh: their verdicts, evidence and lengths may change. Striking out the last remark is just the same as **Take back**.
+- If the nose fits as those remarks are said again, he crosses there and then, with the usual stars and tune. Any remarks after that one are left unsaid, and don't count. Otherwise striking out makes no sound.
+- A remark that's struck out costs no star and doesn't count toward the fewest, and **Take back** never brings it back. No card is ever lost or doubled: each is either on the line or in the transcript.
+- A double click or tap on a × strikes out one remark. After a × is pressed, by any means, the space bar says the card in the spotlight.
 - Crossing wins a star, using the fewest remarks wins another, and doing without a hint wins a third.
 - A hint belongs to the attempt, which then never wins the third star. Reloading, leaving and starting over don't forget it. Crossing ends the attempt, so the next one starts fresh.
 - An unfinished attempt is kept for each ravine. Coming back gives just the position that saying the same cards from the start gives, with the first card that's left in the spotlight, no hint on show and no sound.
-- Each tab plays its own attempt. The one that last said, took back, started over or asked is kept. Z and R don't count when there's no remark to undo, and nor does playing again.
+- Each tab plays its own attempt. The one that last said, took back, struck out, started over or asked is kept. Z and R don't count when there's no remark to undo, and nor does playing again.
 - A kept attempt that can't be read or replayed is dropped. Nothing that's kept wins a star without a crossing, or loses one. If the browser can't save, the game still plays, and coming back gives the last position that was saved. If that lacks a hint that has since been given, the ravine opens fresh instead.
 - Two presses of the main button within half a second count as one, unless another move comes between them.
 - Time only moves the line. It changes no scene.
