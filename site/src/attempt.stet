@@ -59,6 +59,41 @@ pub fn Attempt.take_back(edit self) {
   @now = turn.before
 }
 
+// Unsays the remark at `place`, and says the later ones again, so that each is judged afresh.
+// Returns the index of the struck card on the line.
+pub fn Attempt.strike_out(edit self, place: Int) -> Int {
+  require 0 <= place < @turns.size
+  spec were = old @turns
+  claim @ravine == old @ravine and @turns[..place] == were[..place]
+  claim @now.cards.get(result) == were[place].card()
+
+  // The later remarks stay in their order. Only a crossing on the way leaves any of them unsaid.
+  claim place <= @turns.size < were.size
+  claim every i in place..@turns.size { @turns[i].card() == were[i + 1].card() }
+  claim @now.is_spanned() or @turns.size == were.size - 1
+
+  // Short of a crossing, the line gains that card, and is otherwise as it was.
+  claim @now.is_spanned() or @now.cards[..result] + @now.cards[result + 1..] == old @now.cards
+
+  undone = copy @turns
+  var struck = undone[place].index
+  @now = undone[place].before
+  @turns.truncate(place)
+  for turn in undone[place + 1..] {
+    if @now.is_spanned() { break }
+
+    // The turn's index was counted on a line that lacked the struck card.
+    if turn.index < struck {
+      @say(turn.index)
+      struck -= 1
+    } else {
+      @say(turn.index + 1)
+    }
+  }
+
+  struck
+}
+
 pub fn Attempt.start_over(edit self) {
   claim @now == @ravine.puzzle and @ravine == old @ravine
   claim @turns.is_empty()

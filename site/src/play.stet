@@ -179,6 +179,43 @@ pub fn Play.take_back(edit self) {
   @attempt.take_back()
 }
 
+// Unsays the remark at `place` in the transcript, and returns its card to the spotlight. The later
+// remarks are said again, which may take him across.
+pub fn Play.strike_out(edit self, place: Int) {
+  require not @is_across() and 0 <= place < @attempt.turns.size
+  spec said = (old @attempt.turns).map(turn => turn.card())
+  spec others = said[..place] + said[place + 1..]
+  claim @current() is some(index) and @attempt.now.cards[index] == said[place]
+  claim @shown_hint is none
+
+  // He has said all the other remarks, in order, or as many of them as took him across.
+  claim @attempt.turns.map(turn => turn.card())
+    == if @is_across() { others[..@attempt.turns.size] } else { others }
+
+  @shown_hint = none
+  @steps = @attempt.strike_out(place)
+}
+
+// Striking out the last remark is just the same as taking it back.
+pub proof fn last_strike_is_take_back(play: Play) {
+  require not play.is_across() and not play.attempt.turns.is_empty()
+  claim play.struck_out(play.attempt.turns.size - 1) == play.taken_back()
+}
+
+spec fn Play.struck_out(self, place: Int) -> Play {
+  require not @is_across() and 0 <= place < @attempt.turns.size
+
+  var play = self
+  play.strike_out(place)
+  play
+}
+
+spec fn Play.taken_back(self) -> Play {
+  var play = self
+  play.take_back()
+  play
+}
+
 pub fn Play.start_over(edit self) {
   require not @is_across()
   claim @attempt.turns.is_empty() and @steps == 0

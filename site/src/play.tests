@@ -63,3 +63,17 @@ test "a bookmark that's no unfinished attempt opens the ravine fresh" {
     expect Play.resume(:numbered(1), Bookmark { route, had_hint: true }) == Play(:numbered(1))
   }
 }
+
+test "striking out the last remark is the same as taking it back, with a hint on show too" {
+  var struck = Play(:numbered(3))
+  for distance in [3, 1] {
+    struck.wind(distance)
+    _ = struck.speak()
+  }
+
+  struck.ask_cricket()
+  var taken_back = copy struck
+  struck.strike_out(1)
+  taken_back.take_back()
+  expect struck == taken_back and struck.current() == 0
+}
