@@ -25,6 +25,7 @@ claim never uses Storage.set except [saved.record, saved.keep_place, saved.toggl
 // Only the player's keys and buttons make these moves, so no timer of the game's can.
 claim never uses Play.speak except [keyboard.press, Cards]
 claim never uses Play.take_back except [keyboard.press, Cards]
+claim never uses Play.strike_out except [Script]
 claim never uses Play.start_over except [keyboard.press, Cards]
 claim never uses Play.ask_cricket except [keyboard.press, Cricket]
 claim never uses Play.again except [keyboard.press, CurtainCall, Menu]

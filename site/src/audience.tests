@@ -169,7 +169,8 @@ fn Model.expect_shown(self, tab: BrowserTab) {
   expected.sight.previous = none
   if @now.is_across() { expected = Position { ..expected, offers: [], lit: 0 } }
   expect look_at(tab) == expected
-  expect tab.texts(css(".script li > *")) == @earlier.flat_map(script_entry)
+  expect tab.texts(css(".script li > :not(.strike)")) == @earlier.flat_map(script_entry)
+  expect tab.count(css(".strike")) == if @now.is_across() { 0 } else { @earlier.size }
 }
 
 fn script_entry(before: Position) -> List<Text> {

@@ -159,6 +159,18 @@ pub fn take_back() {
   finish_move()
 }
 
+pub fn strike_out(place: Int) {
+  @play.strike_out(place)
+  saved.keep_place(@play)
+  finish_move()
+
+  // Without that remark, the later ones may be just enough to take him across.
+  if @is_across and @attempt.turns.last() is some(turn) {
+    saved.record(@play)
+    if not saved.is_muted { sound.play(turn) }
+  }
+}
+
 pub fn start_over() {
   could_undo = @can_undo
   @play.start_over()

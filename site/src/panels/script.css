@@ -56,6 +56,7 @@
 ol { margin: 0; padding: 0; list-style: none; }
 
 li {
+  position: relative;
   display: grid;
   grid-template-columns: 1fr auto;
   align-items: start;
@@ -72,6 +73,23 @@ li > :nth-child(even) { justify-self: end; }
 /* Two halves' evidence takes the whole width, so the lengths move up under the verdict. */
 .joined q { grid-row: span 2; }
 .joined .evidence { grid-area: 3 / 1 / auto / span 2; }
+
+/* The × has a strip of its own beside the verdict. Part of that is the script's margin, so that the
+   words lose little room, and two halves' evidence, which runs beneath it, loses none. */
+li:has(.strike) { padding-right: 18px; }
+.joined:has(.strike) .evidence { margin-right: -18px; }
+
+.strike {
+  position: absolute;
+  inset: 3px -13px auto auto;
+  width: 28px;
+  min-width: 0;
+  height: 30px;
+  min-height: 0;
+  padding: 0;
+  color: var(--faded);
+  outline-offset: -2px;
+}
 
 small { color: var(--faded); font-size: 0.85rem; }
 

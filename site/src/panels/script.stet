@@ -1,5 +1,7 @@
 // What he has said: the latest remark in a speech bubble, and all of them in a list.
+import icons { Icon }
 import ../attempt { Turn }
+import ../game
 import ../wording
 
 pub view SpeechBubble(turns: [Turn]) {
@@ -29,7 +31,9 @@ pub view Script(turns: [Turn], is_roomy: Bool) {
   >
     if turns.is_empty() { <p>"He hasn’t said a word."</p> }
     <ol>
-      for i, turn in turns key i {
+      // No ravine has a statement twice. With this key, the × that moves up under the pointer is
+      // another button, and so Stet drops the second half of a double click.
+      for place, turn in turns key turn.card().statement {
         <li class.joined={turn.card().statement is not :simple(_)}>
           <q>{wording.sentence(turn.card())}</q>
           <Verdict turn={turn}/>
@@ -39,10 +43,25 @@ pub view Script(turns: [Turn], is_roomy: Bool) {
             }
           </small>
           <small class="lengths">"{turn.before.scene.nose} → {turn.after().scene.nose} ft"</small>
+          if not game.is_across {
+            <button
+              class="ghost icon strike"
+              aria-label="Strike out remark {place + 1}"
+              on.click={strike_out(place)}
+            >
+              <Icon name={icons.x}/>
+            </button>
+          }
         </li>
       }
     </ol>
   </section>
+}
+
+// The focus goes back to the theater, so that the space bar says the card in the spotlight.
+fn strike_out(place: Int) {
+  game.strike_out(place)
+  if not game.is_across { Window.focus("theater") }
 }
 
 // This shows what the nose really gained or lost, which for a truth can be less than its mark.
