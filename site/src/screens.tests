@@ -1,5 +1,5 @@
 // What has to be in sight, on screens of every size.
-import test_tabs { BoundingBox, BrowserTab, css, open_blank_tab }
+import test_tabs { BoundingBox, BrowserTab, css, open_blank_tab, wait }
 import ./playing { cross, lie_for_3, open_still, open_still_at, say }
 import ./road
 
@@ -201,5 +201,69 @@ test "the notice of a bad link is in sight, and neither covers nor moves anythin
     expect (width, before.count(box => box.overlaps(notice))) == (width, 0)
     tab.press("right")
     expect (width, tab.bounding_boxes(others)) == (width, before)
+  }
+}
+
+// Opens H25 with its first six cards said, in the order that they hang.
+fn six_remarks_in(screen: (Int, Int), is_touch: Bool) -> BrowserTab {
+  tab = open_blank_tab()
+  if is_touch { tab.add_touch_screen() }
+  tab.set_reduced_motion(true)
+  tab.resize(screen.0, screen.1)
+  tab.visit("/?ravine=H25")
+  tab.press("s")
+  for _ in 0..6 {
+    tab.press("space")
+    wait(600ms)
+  }
+
+  tab
+}
+
+test "each × can be scrolled to and pressed, covers no word, and stays within the screen's sides" {
+  set_time_limit(120s)
+  screens = promised_screens[..] + [(280, 653)]
+  (width, height) = screens[each(0..screens.size)]
+  screen = BoundingBox { x: 0.0, y: 0.0, width: F64(width), height: F64(height) }
+  tab = six_remarks_in((width, height), is_touch: each(false, true))
+  expect not tab.overflows_horizontally(css("html"))
+  expect not tab.overflows_horizontally(css(".script"))
+  for number in 1..=6 {
+    tab.hover("Strike out remark {number}")
+    button = tab.bounding_box("Strike out remark {number}")
+    words = tab.bounding_boxes(css(".script li > :not(.strike)"))
+    expect (number, holds(screen, button)) == (number, true)
+    expect (number, holds(tab.bounding_box(css(".script")), button)) == (number, true)
+    expect (number, words.count(box => box.overlaps(button))) == (number, 0)
+    expect button.width >= 24.0 and button.height >= 24.0
+  }
+}
+
+// As the transcript gets shorter, it or the page scrolls, which may bring any button under the
+// pointer, even Start over.
+test "a double click or tap on any × strikes out that remark, and does nothing else" {
+  set_time_limit(180s)
+  is_touch = each(false, true)
+  tab = six_remarks_in(promised_screens[each(0..promised_screens.size)], is_touch)
+  (said, kept) = (tab.texts(css(".script q")), tab.stored(:local, "attempt/H25"))
+  for place in 0..6 {
+    tab.store(:local, "attempt/H25", kept)
+    tab.reload()
+    tab.hover("Strike out remark 6")
+    tab.hover("Strike out remark {place + 1}")
+    button = tab.bounding_box("Strike out remark {place + 1}")
+    if is_touch {
+      for _ in 0..2 {
+        page = tab.bounding_box(css("body"))
+        tab.finger_down(css("body"), button.x + 14.0 - page.x, button.y + 15.0 - page.y)
+        tab.finger_up()
+        wait(120ms)
+      }
+    } else {
+      tab.double_click("Strike out remark {place + 1}")
+    }
+
+    expect (place, tab.texts(css(".script q"))) == (place, said[..place] + said[place + 1..])
+    expect (place, playing.in_spotlight(tab)) == (place, said[place])
   }
 }
