@@ -24,6 +24,10 @@ pub view Help() {
           " is one remark, and mentions whatever either half does. With “and” it’s true only if both halves are, and with “or” if either is, or both."
         </li>
         <li>"Each card can be said once. Those that you let pass come round again."</li>
+        <li>
+          <b>"The ×"</b>
+          " beside a remark strikes out just that one, at no cost, and the later ones are judged afresh."
+        </li>
       </ul>
       <p>
         "There’s a star for crossing, one for using the fewest remarks, and one for doing without a hint. Stopping the line and taking remarks back cost nothing."

@@ -40,3 +40,9 @@ test "the help explains joining and singing" {
     expect tab.has_text(css(".help"), rule)
   }
 }
+
+test "the help explains striking out" {
+  tab = open_tab("/")
+  tab.click("How to play")
+  expect tab.has_text(css(".help"), "The × beside a remark strikes out just that one")
+}
