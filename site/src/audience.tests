@@ -17,6 +17,7 @@ type Move =
   | previous
   | let_pass
   | take_back
+  | strike_out(Int)
   | start_over
   | ask_cricket
   | reload
@@ -93,6 +94,10 @@ fn Position.wind(edit self, distance: Int) {
   if not @offers.is_empty() { @lit = (@lit + distance).floor_mod(@offers.size) }
 }
 
+fn Position.light(edit self, sentence: Str) {
+  @lit = @offers.find_where(offer => offer.sentence == sentence) else panic("a card was lost")
+}
+
 // Makes a move on both the page and the model, and compares them. The line is kept stopped.
 fn Model.make(edit self, move: Move, tab: BrowserTab) {
   match move {
@@ -118,6 +123,11 @@ fn Model.make(edit self, move: Move, tab: BrowserTab) {
       tab.press("z")
       if @earlier.pop() is some(before) { @now = before }
     }
+    :strike_out(place) => {
+      tab.click("Strike out remark {place + 1}")
+      wait(1s)
+      @say_all_but(place)
+    }
     :start_over => {
       tab.press("r")
       while @earlier.pop() is some(before) { @now = before }
@@ -142,6 +152,22 @@ fn Model.make(edit self, move: Move, tab: BrowserTab) {
   }
 
   @expect_shown(tab)
+}
+
+// He says the same sentences from the start, leaving one out, and stops if the nose fits.
+fn Model.say_all_but(edit self, place: Int) {
+  var sentences = @earlier.map(before => before.offers[before.lit].sentence)
+  struck = sentences.remove(place)
+  while @earlier.pop() is some(before) { @now = before }
+
+  for sentence in sentences {
+    if @now.is_across() { break }
+    @now.light(sentence)
+    @earlier.push(@now)
+    @now = @now.after(@now.lit)
+  }
+
+  @now.light(struck)
 }
 
 // All is as he left it, except that the first card is lit and no hint is on show.
@@ -231,6 +257,25 @@ test "the page agrees with that player at a dead end, and on the way out of it" 
     model.make(:reload, tab)
     model.make(:take_back, tab)
   }
+}
+
+test "the page agrees with that player as remarks are struck out, from any place" {
+  set_time_limit(180s)
+  (label, seed) = each(("16", 1), ("H17", 2), ("H25", 3))
+  tab = open_tab("/?ravine={label}")
+  tab.press("s")
+  var model = Model { now: look_at(tab) }, rng = random.new(seed), strikes = 0
+  for _ in 0..4 { model.make(:say, tab) }
+
+  while strikes < 5 and not model.now.is_across() {
+    model.make(:strike_out(rng.below(model.earlier.size)), tab)
+    strikes += 1
+    for move in [if strikes == 3 { Move.reload } else { Move.next }, :say] {
+      if not model.now.is_across() { model.make(move, tab) }
+    }
+  }
+
+  expect strikes >= 3
 }
 
 test "that player finds just one shortest way over each High Road ravine, and none by lies alone" {

@@ -53,3 +53,21 @@ test "coming back to an attempt plays no sound" {
   wait(1s)
   expect playing.nose(tab) == "4 ft" and Speaker.sound_note.calls.size == notes
 }
+
+test "striking out is silent, unless it takes him across with the sound on" {
+  tab = open_tab("/?ravine=3")
+  tab.press("s")
+  for _ in 0..5 {
+    tab.press("space")
+    wait(1s)
+  }
+
+  is_muted = each(false, true)
+  if is_muted { tab.click("Turn sound off") }
+  notes = Speaker.sound_note.calls.size
+  tab.press_in("Strike out remark 1", "enter")
+  expect playing.nose(tab) == "14 ft" and Speaker.sound_note.calls.size == notes
+  tab.press_in("Strike out remark 3", "enter")
+  expect playing.nose(tab) == "8 ft"
+  expect Speaker.sound_note.calls.any(call => call.args.delay > 3.0) != is_muted
+}

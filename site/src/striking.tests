@@ -129,3 +129,24 @@ test "if the later remarks now make the nose fit, he crosses there, and his star
   expect tab.stored(:local, "progress") == `{"best":[[3,3]]}`
   expect tab.stored_keys(:local) == ["progress"]
 }
+
+test "a line that was waiting on a hint rolls on, after its card has had its full time" {
+  tab = open_tab("/?ravine=3")
+  for sentence in [b, c] { say(tab, sentence) }
+  tab.click("Ask the cricket")
+  expect in_spotlight(tab) == e and tab.is_visible("Roll")
+  tab.click("Strike out remark 1")
+  wait(3s)
+  expect in_spotlight(tab) == b
+  wait(1s)
+  expect in_spotlight(tab) == d
+}
+
+test "of two tabs on one ravine, the attempt of the one that struck out last is kept" {
+  first = having_said("3", [b, d, c])
+  second = having_said("3", [a])
+  strike(first, 1)
+  expect transcript(first) == [d, c] and transcript(second) == [b, d, c, a]
+  second.reload()
+  expect transcript(second) == [d, c]
+}
