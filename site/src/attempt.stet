@@ -66,6 +66,7 @@ pub fn Attempt.strike_out(edit self, place: Int) -> Int {
   spec were = old @turns
   claim @ravine == old @ravine and @turns[..place] == were[..place]
   claim @now.cards.get(result) == were[place].card()
+  claim if place == were.size - 1 { result == were[place].index and @now == were[place].before }
 
   // The later remarks stay in their order. Only a crossing on the way leaves any of them unsaid.
   claim place <= @turns.size < were.size
@@ -79,15 +80,21 @@ pub fn Attempt.strike_out(edit self, place: Int) -> Int {
   var struck = undone[place].index
   @now = undone[place].before
   @turns.truncate(place)
-  for turn in undone[place + 1..] {
+  for later in place + 1..undone.size {
+    invariant @turns.size == later - 1 and @turns[..place] == were[..place]
+    invariant every i in place..@turns.size { @turns[i].card() == were[i + 1].card() }
+    invariant @now.cards.get(struck) == were[place].card()
+    invariant @now.cards[..struck] + @now.cards[struck + 1..] == were[later - 1].after().cards
+
     if @now.is_spanned() { break }
 
-    // The turn's index was counted on a line that lacked the struck card.
-    if turn.index < struck {
-      @say(turn.index)
+    // This index was counted on a line that lacked the struck card.
+    index = undone[later].index
+    if index < struck {
+      @say(index)
       struck -= 1
     } else {
-      @say(turn.index + 1)
+      @say(index + 1)
     }
   }
 
@@ -135,4 +142,24 @@ pub proof fn shows_a_way(attempt: Attempt, from: Int) {
   claim solves(attempt.turns[from].before, attempt.turns[from..].map(turn => turn.index))
 
   if from + 1 < attempt.turns.size { shows_a_way(attempt, from + 1) }
+}
+
+// No card is ever lost or doubled: each is either on the line or in the transcript.
+pub proof fn keeps_every_card(attempt: Attempt) {
+  claim is_permutation(
+    attempt.turns.map(turn => turn.card()) + attempt.now.cards,
+    attempt.ravine.puzzle.cards,
+  )
+
+  if not attempt.turns.is_empty() { keeps_cards_from(attempt, 0) }
+}
+
+proof fn keeps_cards_from(attempt: Attempt, from: Int) {
+  require 0 <= from < attempt.turns.size
+  claim is_permutation(
+    attempt.turns[from..].map(turn => turn.card()) + attempt.now.cards,
+    attempt.turns[from].before.cards,
+  )
+
+  if from + 1 < attempt.turns.size { keeps_cards_from(attempt, from + 1) }
 }
