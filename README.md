@@ -65,6 +65,8 @@ These hold for every puzzle and every order of play, for calls that return.
 - **Judging** (statement.stet, meaning.stet). Each statement's verdict matches a separate account of what it means, and verdicts agree with each other: of "more", "fewer" and "equal", say, just one is true. That includes joined cards, whose verdict agrees with those of their halves, and which mention whatever either half does. The proof stops short of the card's English.
 - **Speaking** (puzzle.stet). The verdict comes from the scene before the remark. The nose changes as the rules say, so it grows at every lie and never at a truth. Only that card is used up, and the scenery changes only by a shout's crow or a song's sheep, after the verdict. Only an exact nose fits.
 - **The past stays put** (attempt.stet). A later remark changes no earlier one. Taking one back, or starting over, restores the puzzle just as it was.
+- **Striking out** (attempt.stet, play.stet). The earlier remarks stay as they were. The later ones stay in order, each judged against the scene that now comes before it, and only a crossing leaves any unsaid. The struck card is in the spotlight, no hint is on show, and short of a crossing the rest of the line is as it was. Striking out the last remark leaves the play exactly as Take back does. That each × strikes out its own remark, and that the page then keeps the attempt or saves the stars, is only tested.
+- **No card is lost or doubled** (attempt.stet). In any attempt, the cards that were said and those on the line are together just the ravine's cards.
 - **Every ravine can be spanned** (ravine.stet, solver.stet, road.stet). The solver always ends, it finds a way across whenever there is one, and there's none shorter. It's run on each puzzle as that becomes a ravine, and an attempt can be made on nothing else. Every ravine is at most 20 feet wide, and starts with no previous remark.
 - **A High Road ravine has one shortest way, and none by lies alone** (tightrope.stet, road.stet). All thirty are checked for that as the page is built, and one that failed would stop the build. The check is proved to miss no way across.
 - **The attempt is on the ravine of its label,** such as 7 or H7 (play.stet), whatever moves are made. A label reads back as its own ravine, no two ravines share one, and a High Road ravine has no other spelling (ravine_id.stet).
@@ -88,8 +90,8 @@ A `require` or a `where` that the compiler can't prove, such as that a clicked c
 - **The High Road is built to its plan.** high_road.tests checks each ravine's cards and its shortest way. audience.tests also reads all thirty off the page and tries every order of their cards, to find one shortest way of the right length, and a truth in every way.
 - **The road's generator finds a ravine.** It tries puzzles until the solver accepts one, and is tested on the first 200 numbers and on random ones.
 - **The picture shows the scene.** Tests count what's in sight, and check that nothing covers it, on phones too. test/picture.py also counts by pixels, and fails if a thing is transparent or hardly differs from its background. It looks only at how seven ravines open, under all five skies, and at the sheep that a song draws on H3, on a desktop's screen.
-- **The page follows the rules.** audience.tests plays seven ravines, two of them on the High Road, by what can be seen, against a model that uses none of the game's code. It compares the scene, the spotlight, the transcript, the hints and the saved stars, across reloads and visits elsewhere. Other tests cover the ruler, the keys, quick and double presses, several tabs, bad links, and damaged or full storage, and one plays the whole story. After every event in them, the address has to name the ravine that's open. test/back.py tries Back to a page that the browser has kept in memory.
-- **It fits the screen.** At the five sizes above, the whole story, all of the High Road and two of the open road's ravines open with the buttons in reach and each card's words inside it, and on ravines 1, 20 and H25 the cricket doesn't move the buttons. On other phones from 280 pixels wide, either way up, the scene, the spotlight and **Say it** fit on the screen together, though that may take a scroll, the longest joined cards can be read, and nothing runs off the side. On larger screens, nothing beside the stage is cut off. Enlarged text was checked only by eye. The words were measured in Liberation Serif, and a device may have a wider font.
+- **The page follows the rules.** audience.tests plays eight ravines, two of them on the High Road, by what can be seen, against a model that uses none of the game's code. It compares the scene, the spotlight, the transcript, the hints and the saved stars, across reloads, visits elsewhere and remarks that are struck out. Other tests cover the ruler, the keys, the focus after a ×, quick and double presses, several tabs, bad links, and damaged or full storage, and one plays the whole story. After every event in them, the address has to name the ravine that's open. test/back.py tries Back to a page that the browser has kept in memory.
+- **It fits the screen.** At the five sizes above, the whole story, all of the High Road and two of the open road's ravines open with the buttons in reach and each card's words inside it, and on ravines 1, 20 and H25 the cricket doesn't move the buttons. With six remarks on H25, each × can be scrolled to, covers no word, and strikes out just its own remark at a double click or tap. On other phones from 280 pixels wide, either way up, the scene, the spotlight and **Say it** fit on the screen together, though that may take a scroll, the longest joined cards can be read, and nothing runs off the side. On larger screens, nothing beside the stage is cut off. Enlarged text was checked only by eye. The words were measured in Liberation Serif, and a device may have a wider font.
 
 The animations were checked only by eye. With 1,000 ravines crossed, the list was timed by hand, and opens in about half a second. Tests check that notes are played, and are stopped when the sound is turned off, but not how they sound.
 

@@ -83,6 +83,8 @@ pub fn Attempt.strike_out(edit self, place: Int) -> Int {
   for later in place + 1..undone.size {
     invariant @turns.size == later - 1 and @turns[..place] == were[..place]
     invariant every i in place..@turns.size { @turns[i].card() == were[i + 1].card() }
+
+    // The line is as it was when this remark was first said, with the struck card at `struck`.
     invariant @now.cards.get(struck) == were[place].card()
     invariant @now.cards[..struck] + @now.cards[struck + 1..] == were[later - 1].after().cards
 
