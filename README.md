@@ -60,28 +60,37 @@ On the High Road:
 
 ## What's proved
 
-These hold for every puzzle and every order of play, for calls that return.
+These hold for every puzzle and every order of play, provided that the code doesn't crash or run forever.
 
-- **Judging** (statement.stet, meaning.stet). Each statement's verdict matches a separate account of what it means, and verdicts agree with each other: of "more", "fewer" and "equal", say, just one is true. That includes joined cards, whose verdict agrees with those of their halves, and which mention whatever either half does. The proof stops short of the card's English.
-- **Speaking** (puzzle.stet). The verdict comes from the scene before the remark. The nose changes as the rules say, so it grows at every lie and never at a truth. Only that card is used up, and the scenery changes only by a shout's crow or a song's sheep, after the verdict. Only an exact nose fits.
+The proofs are about the rules, and not the page around them. So for all that follows, **only tests check** that:
+
+- the page shows what the rules worked out, in the cards' English, the picture, the transcript, the cricket's words, the stars and the list of ravines
+- each key, button and × makes the right move, and a double press counts once
+- each address opens the right puzzle
+- attempts and stars are saved at the right moments and read back, with the High Road's stars kept apart
+
+The proved rules are:
+
+- **Judging** (statement.stet, meaning.stet). Each verdict matches a separate account of what the statement means. Verdicts agree with each other: of "more", "fewer" and "equal", say, just one is true. A joined card's verdict agrees with those of its halves, and it mentions whatever either half does.
+- **Speaking** (puzzle.stet). The verdict comes from the scene before the remark. A lie adds its mark, and a truth takes its mark away, or the whole nose. Only that card is used up. The scenery changes only by a shout's crow or a song's sheep, after the verdict. Only an exact nose fits.
+- **The spotlight** (play.stet, line.stet). Speaking says the card in the spotlight, unless he's across or has no cards. Each step of the line brings the next card, and after the last the first.
 - **The past stays put** (attempt.stet). A later remark changes no earlier one. Taking one back, or starting over, restores the puzzle just as it was.
-- **Striking out** (attempt.stet, play.stet). The earlier remarks stay as they were. The later ones stay in order, each judged against the scene that now comes before it, and only a crossing leaves any unsaid. The struck card is in the spotlight, no hint is on show, and short of a crossing the rest of the line is as it was. Striking out the last remark leaves the play exactly as Take back does. That each × strikes out its own remark, and that the page then keeps the attempt or saves the stars, is only tested.
-- **No card is lost or doubled** (attempt.stet). In any attempt, the cards that were said and those on the line are together just the ravine's cards.
-- **Every ravine can be spanned** (ravine.stet, solver.stet, road.stet). The solver always ends, it finds a way across whenever there is one, and there's none shorter. It's run on each puzzle as that becomes a ravine, and an attempt can be made on nothing else. Every ravine is at most 20 feet wide, and starts with no previous remark.
-- **A High Road ravine has one shortest way, and none by lies alone** (tightrope.stet, road.stet). All thirty are checked for that as the page is built, and one that failed would stop the build. The check is proved to miss no way across.
-- **The attempt is on the ravine of its label,** such as 7 or H7 (play.stet), whatever moves are made. A label reads back as its own ravine, no two ravines share one, and a High Road ravine has no other spelling (ravine_id.stet).
-- **What comes next** (road.stet) is always a ravine that a link can give. The High Road is entered at its first uncrossed ravine, goes up by one, and comes down at the open road's first uncrossed. That the buttons go there, and by the right road's stars, is only tested.
+- **Striking out** (attempt.stet, play.stet). The earlier remarks stay as they were. The later ones stay in order and are judged afresh, and only a crossing leaves any unsaid. Unless he crosses, the struck card is in the spotlight and the rest of the line is as it was. Any hint on show is cleared. Striking out the last remark is just the same as **Take back**.
+- **No card is lost or doubled** (attempt.stet). The cards that were said and those on the line are together just the ravine's cards.
 - **A crossing is final** (play.stet). No move changes an attempt once he's across.
-- **Coming back** (attempt.stet, play.stet, saved.stet). Resuming from an unfinished attempt's bookmark gives that attempt, with every remark, and with its hint. Any other bookmark gives the position that saying its cards gives, or a fresh ravine. He's never across on arrival, the line is at its first card, and no hint is on show. Keeping an attempt writes only that ravine's own key, and so touches no stars. That the page keeps the bookmark at the right moves, and reads it back, is only tested.
-- **A move does what it says** (play.stet, line.stet). Speaking says the card in the spotlight, unless he's across or has no cards. Each step of the line brings the next card, and after the last the first. Which key or button makes which move is only tested, and so is which presses are dropped as doubles.
-- **The cricket's hints are right** (hint.stet, play.stet). He has one until you're across. A card that he picks is on a shortest way across. He sends you back only from a dead end, and only as far as is needed. A hint that's on show is about the present position, and has cost its star.
-- **Stars** (progress.stet, play.stet). They're won just when he's across. The second is missed just when there's a shorter way, and the third just when the cricket has helped in this attempt. No move forgets that he has. Adding them keeps the better of the old and new, under that ravine's number, and changes no other's. That the page does save them at each crossing, and keeps the High Road's apart from the rest, is only tested.
-- **The list of encores** (progress.stet) has each crossed ravine and the first uncrossed one, in order and once each, and no other. What's drawn for each is only tested.
-- **Time changes no scene** (game.stet, app.stet). The line's timer only winds it, which changes nothing else. The compiler checks that the other moves come only from the keyboard's handler and the panels that have their buttons, that only a new address or a return to the page opens a ravine, that only going to a ravine or filling in its label changes the address, and that only saved.stet's three functions write to storage. It wouldn't notice a timer that was put inside one of those panels, or one that called the keyboard's handler. Only tests look for those, by waiting ten minutes with the line rolling and a week with it stopped.
+- **Every ravine can be crossed** (ravine.stet, solver.stet, road.stet). A puzzle can be played only once the solver has found a way across it. The solver always ends, and finds a shortest way whenever there is one. Every ravine is at most 20 feet wide, and starts with no previous remark.
+- **A High Road ravine has one shortest way, and none by lies alone** (tightrope.stet, road.stet). All thirty are checked as the page is built, and one that failed would stop the build. The check is proved to miss no way across.
+- **Labels, such as 7 or H7** (play.stet, ravine_id.stet). No move takes an attempt to another ravine. A label reads back as its own ravine, no two ravines share one, and a High Road ravine has no other spelling.
+- **What comes next** (road.stet) is always a ravine that a link can give. The High Road is entered at its first uncrossed ravine, and goes up by one. After H30 comes the open road's first uncrossed ravine.
+- **Coming back** (attempt.stet, play.stet, saved.stet). An unfinished attempt that was kept comes back with every remark, and remembers whether the cricket helped. A damaged one gives the position that saying its cards gives, or a fresh ravine. On arrival he's never across, the line is at its first card, and no hint is on show. Keeping an attempt touches no stars, and no other ravine's attempt.
+- **The cricket's hints are right** (hint.stet, play.stet). He has one until you're across. A card that he picks is on a shortest way from where you stand, which may be too long to win the second star. He sends you back only when saying more can't get you across, and by the fewest take-backs that would help. He doesn't consider striking out. A hint that's on show is about the present position, and has cost its star.
+- **Stars** (progress.stet, play.stet). They're won just when he's across. The second is missed just when there's a shorter way, and the third just when the cricket has helped in this attempt. No move forgets his help, but a reload can, if it couldn't be saved or another tab has saved over it. A crossing never lowers a ravine's stars, or changes another's.
+- **The open road's list** (progress.stet), under **Ravines**, has each crossed ravine and the first uncrossed one, in order and once each, and no other.
+- **The line's timer changes no scene** (game.stet, app.stet). It only moves the line on by a card. That no other timer changes the scene is partly checked by the compiler, which lets only the keys and the panels with the buttons say or unsay a card. It wouldn't notice a timer that went through one of those, so tests also wait ten minutes with the line rolling, and a week with it stopped.
 
-The types keep two more rules: a length is a whole number that's never negative, and a statement is judged from a `Scene`, which holds nothing about the future.
+The types keep two more rules: a length is a whole number that's never negative, and the scene that a statement is judged against holds nothing about the future.
 
-A `require` or a `where` that the compiler can't prove, such as that a clicked card is on the line, or that he's across before playing again, is checked at run time. A failure there undoes that one event.
+Some conditions aren't proved, but are checked as the game runs, such as that a clicked card is on the line, or that he's across before playing again. If one fails, that press is undone.
 
 ## What's only tested
 
