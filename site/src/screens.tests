@@ -267,3 +267,31 @@ test "a double click or tap on any × strikes out that remark, and does nothing 
     expect (place, playing.in_spotlight(tab)) == (place, said[place])
   }
 }
+
+// Such as half of a phone's split screen.
+test "in a small, wide window, the first ravine can be read and crossed" {
+  set_time_limit(120s)
+  (width, height) = each((412, 375), (360, 320))
+  tab = open_still(1)
+  tab.resize(width, height)
+  expect can_read_cards(tab, tab.bounding_box(css("body")))
+  expect not tab.overflows_horizontally(css("html"))
+  for sentence in [lie_for_3, playing.lie_for_2] { say(tab, sentence) }
+  expect not tab.overflows_horizontally(css("html"))
+  tab.click("Next ravine")
+  expect tab.address() == "/?ravine=2"
+}
+
+test "in a small, wide window, the longest cards can be read" {
+  set_time_limit(120s)
+  (label, windows) = each(
+    ("18", List.filled(1, (480, 320))),
+    ("H25", [(280, 280), (300, 280), (412, 375), (500, 400)]),
+  )
+  tab = open_still_at(label)
+  for (width, height) in windows {
+    tab.resize(width, height)
+    expect (width, can_read_cards(tab, tab.bounding_box(css("body")))) == (width, true)
+    expect (width, tab.overflows_horizontally(css("html"))) == (width, false)
+  }
+}
