@@ -24,8 +24,7 @@ class Tab:
         self.calls, self.unread, self.session = 0, b"", {}
         target = self.call("Target.createTarget", url="about:blank")
         self.session = self.call("Target.attachToTarget", flatten=True, **target)
-        self.call("Emulation.setDeviceMetricsOverride",
-                  width=1280, height=800, deviceScaleFactor=1, mobile=False)
+        self.resize(1280, 800)
 
     def call(self, method, **params):
         """Makes a call in the DevTools protocol, whose messages each end with a zero byte."""
@@ -60,6 +59,10 @@ class Tab:
                     return
             time.sleep(0.05)
         sys.exit(f"never came true: {condition}")
+
+    def resize(self, width, height):
+        self.call("Emulation.setDeviceMetricsOverride",
+                  width=width, height=height, deviceScaleFactor=1, mobile=False)
 
     def visit(self, address):
         self.run("() => { window.hasBeenLeft = true }")
