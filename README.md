@@ -48,6 +48,7 @@ Where the brief is silent:
 - After ravine 2⁶³ − 2, the road comes round to 21.
 - The picture shows the scene that's judged.
 - At 375×667, 844×390, 900×700, 960×600 and 1024×600, a ravine opens with the scene, the spotlight, **Say it**, **Stop** and **Take back** wholly on the screen, and no card's words cut off. The cricket's words never move those buttons.
+- In any window of at least 280 pixels each way, every card shows all of its words and its length, in type of at least 10 pixels. The page may scroll up and down, but never sideways.
 
 On the High Road:
 

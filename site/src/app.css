@@ -78,8 +78,8 @@ main {
   .proscenium { border-width: 2px; box-shadow: none; }
 }
 
-/* A phone on its side has the cards next to the stage. */
-@media (max-height: 500px) and (orientation: landscape) {
+/* A phone on its side has the cards next to the stage, if it's wide enough for both. */
+@media (min-width: 30rem) and (max-height: 500px) and (orientation: landscape) {
   .theater { max-width: 1100px; }
   main { grid-template: "title pit" "stage pit" "measures pit" 1fr / 1fr 1fr; align-items: start; gap: 6px 12px; }
 }

@@ -1,7 +1,8 @@
-.cards { display: grid; gap: 8px; }
+.cards { display: grid; grid-template-columns: minmax(0, 1fr); gap: 8px; container-type: inline-size; }
 
+/* There's room for seven cards, less the gap after the last. */
 .line {
-  --pitch: min(14vw, 184px);
+  --pitch: min((100cqw + 14px) / 7, 184px);
   position: relative;
   display: grid;
   place-items: center;
@@ -18,7 +19,6 @@
 /* --along runs from 0 to --size, and a card fades out at one end as it comes round to the other. */
 .offer {
   --along: mod(var(--index) - var(--steps) + var(--passed) + 0.5, var(--size));
-  --offset: calc((var(--along) - var(--passed) - 0.5) * var(--pitch));
   position: absolute;
   top: 20px;
   display: grid;
@@ -37,7 +37,7 @@
   text-align: center;
   white-space: normal;
   text-wrap: balance;
-  translate: var(--offset) 0;
+  translate: calc((var(--along) - var(--passed) - 0.5) * var(--pitch)) 0;
   opacity: calc(2 * min(var(--along), var(--size) - var(--along)));
   transform-origin: top;
   transition: scale 0.3s, background-color 0.3s, box-shadow 0.3s;
@@ -53,6 +53,11 @@
     line-height: 1.05;
   }
 }
+
+/* A room is an unseen card, with the same words and a blank as large as any length. */
+.room { display: none; visibility: hidden; }
+.room::before { content: attr(data-words); }
+.room::after { content: ""; width: calc(2.6rem + 21px); }
 
 /* This is the clothes peg. */
 .offer::before {
@@ -109,25 +114,42 @@
 
 /* On a small screen the line runs upward, so that every card can still be read at once. */
 @media (max-width: 899px), (max-height: 500px) {
-  .line { --pitch: clamp(37px, 5.5vh, 40px); height: calc(var(--rows) * var(--pitch)); background: none; }
+  /* Every row is as tall as the tallest card needs. The cards all start in the first row, and are
+     moved down from there. */
+  .line {
+    --gap: clamp(3px, 5.5vh - 34px, 6px);
+    grid-template: repeat(var(--rows), 1fr) / minmax(0, 1fr);
+    gap: 0;
+    height: auto;
+    background: none;
+  }
 
-  .offer {
-    top: calc(50% - 17px + (var(--passed) - (var(--size) - 1) / 2) * var(--pitch));
+  .line p { grid-area: 1 / 1 / -1; }
+
+  .offer, .room {
+    position: relative;
+    top: 0;
+    display: grid;
+    grid-area: 1 / 1;
     grid-template: 1fr / 1fr auto;
-    justify-items: start;
+    align-self: stretch;
+    place-items: center start;
     column-gap: 4px;
     width: min(100% - 8px, 30rem);
-    height: 34px;
-    min-height: 0;
-    padding: 0 6px 0 10px;
+    min-height: 34px;
+    margin-block: calc(var(--gap) / 2);
+    padding: 1px 6px 1px 10px;
     font-size: min(1rem, 4vw);
     line-height: 1;
     text-align: start;
-    translate: 0 var(--offset);
+  }
+
+  .offer {
+    translate: 0 calc((var(--along) - 0.5 + (var(--rows) - var(--size)) / 2) * (100% + var(--gap)));
     animation: none;
   }
 
-  .offer.joined { font-size: min(0.875rem, 3.75vw); }
+  .joined { font-size: min(0.875rem, 3.75vw); }
   .offer::before { content: none; }
   .offer[aria-current] { scale: 1; }
   .mark { padding: 3px 8px; font-size: 1rem; }
@@ -153,6 +175,7 @@
 }
 
 /* On a phone that's on its side, the cards have only half of the width. */
-@media (max-height: 500px) and (orientation: landscape) {
-  .offer.joined { font-size: min(0.875rem, 2vw); }
+@media (min-width: 30rem) and (max-height: 500px) and (orientation: landscape) {
+  .offer, .room { font-size: min(1rem, 2.82vw); }
+  .joined { font-size: clamp(10px, 2vw, 0.875rem); }
 }

@@ -17,6 +17,15 @@ pub view Cards() {
       style.--passed={line.passed(game.cards.size)}
     >
       for index, card in game.cards key index { <HangingCard card={card} index={index}/> }
+
+      // The line keeps room for all of the ravine's cards, so that saying one moves no button.
+      for index, card in game.level.ravine.puzzle.cards key index {
+        <span
+          class="room"
+          class.joined={card.statement is not :simple(_)}
+          data-words={wording.sentence(card)}
+        ></span>
+      }
       if game.cards.is_empty() { <p>"He has nothing left to say."</p> }
     </div>
     <p class="sr-only" aria-live="polite">
