@@ -64,6 +64,11 @@ class Tab:
         self.call("Emulation.setDeviceMetricsOverride",
                   width=width, height=height, deviceScaleFactor=1, mobile=False)
 
+    def set_font_size(self, pixels):
+        """Does what the font size in the browser's settings does."""
+        self.call("Page.setFontSizes", fontSizes={"standard": pixels})
+        self.wait_for(f"getComputedStyle(document.documentElement).fontSize == '{pixels}px'")
+
     def visit(self, address):
         self.run("() => { window.hasBeenLeft = true }")
         self.call("Page.navigate", url=f"http://127.0.0.1:{self.port}{address}")
