@@ -7,10 +7,42 @@ import sys
 
 sys.dont_write_bytecode = True
 from chromium import open_tab
-from reading import faults_on_arrival, report
+from reading import RAVINES, faults_now, faults_on_arrival, faults_on_the_way, report
+
+LARGE_SCREENS = [(1280, 800), (1920, 950)]
+SCREENS = [(375, 667), (844, 390), (900, 700), (960, 600), (1024, 600), *LARGE_SCREENS]
+
+TYPE_SIZES = """() => [...document.querySelectorAll('.words')]
+  .map(words => parseFloat(getComputedStyle(words).fontSize))"""
+
+
+def faults_in_growth(tab, ravine, screen):
+    tab.visit(f"/?ravine={ravine}")
+    tab.resize(*screen)
+    smaller = None
+    for pixels in range(16, 25):
+        tab.set_font_size(pixels)
+        sizes = tab.run(TYPE_SIZES)
+        if smaller and not all(now > before for now, before in zip(sizes, smaller)):
+            yield f"ravine {ravine} at {screen}: some words don't grow with a font of {pixels}"
+        smaller = sizes
+
 
 with open_tab() as tab:
+    faults = []
+    for ravine in [20, "H25"]:
+        for screen in LARGE_SCREENS:
+            faults += faults_in_growth(tab, ravine, screen)
+
+    # Every ravine is tried at the largest size, and the smaller ones are dealt out among them.
+    for turn, ravine in enumerate(RAVINES):
+        tab.set_font_size(24)
+        faults += faults_on_arrival(tab, ravine, SCREENS)
+        pixels, screen = 16 + turn % 8, SCREENS[turn % len(SCREENS)]
+        tab.set_font_size(pixels)
+        faults += faults_now(tab, f"ravine {ravine} in a font of {pixels} pixels", [screen])
+
     tab.set_font_size(24)
-    faults = [*faults_on_arrival(tab, 20, [(1920, 950), (844, 390)]),
-              *faults_on_arrival(tab, "H25", [(844, 390)])]
+    for ravine in [20, "H17"]:
+        faults += faults_on_the_way(tab, ravine, SCREENS)
     report(faults)
