@@ -49,6 +49,7 @@ Where the brief is silent:
 - The picture shows the scene that's judged.
 - At 375×667, 844×390, 900×700, 960×600 and 1024×600, a ravine opens with the scene, the spotlight, **Say it**, **Stop** and **Take back** wholly on the screen, and no card's words cut off. The cricket's words never move those buttons.
 - In any window of at least 280 pixels each way, every card shows all of its words and its length, in type of at least 10 pixels. The page may scroll up and down, but never sideways.
+- With any font size from 16 to 24 pixels, the cards are whole at the five sizes above, and at 1280×800 and 1920×950. The buttons may then take a scroll. At those last two sizes, a larger font gives larger words on the cards.
 
 On the High Road:
 

@@ -42,7 +42,8 @@ with open_tab() as tab:
         tab.set_font_size(pixels)
         faults += faults_now(tab, f"ravine {ravine} in a font of {pixels} pixels", [screen])
 
+    # The smallest windows that have the cards under the stage, and beside it, are tried too.
     tab.set_font_size(24)
-    for ravine in [20, "H17"]:
-        faults += faults_on_the_way(tab, ravine, SCREENS)
+    for ravine in [20, "H17", 2**63 - 2]:
+        faults += faults_on_the_way(tab, ravine, [*SCREENS, (280, 280), (720, 280)])
     report(faults)

@@ -1,12 +1,13 @@
 .cards { display: grid; grid-template-columns: minmax(0, 1fr); gap: 8px; container-type: inline-size; }
 
-/* There's room for seven cards, less the gap after the last. */
+/* There's room for seven cards, less the gap after the last. They hang in the middle row, which is
+   as tall as they need, and the last row is for the one that swells in the spotlight. */
 .line {
   --pitch: min((100cqw + 14px) / 7, 184px);
-  position: relative;
   display: grid;
+  grid-template: 20px 1fr 0.09fr / minmax(0, 1fr);
   place-items: center;
-  height: 156px;
+  min-height: 156px;
   overflow: clip;
   background:
     linear-gradient(90deg, transparent, #b9976b 8% 92%, transparent) 0 14px / 100% 2px no-repeat,
@@ -14,26 +15,31 @@
   transition: --steps 0.55s ease-in-out;
 }
 
-.line p { color: var(--faded); font-style: italic; }
+.line p { grid-area: 1 / 1 / -1; color: var(--faded); font-style: italic; }
 
-/* --along runs from 0 to --size, and a card fades out at one end as it comes round to the other. */
-.offer {
-  --along: mod(var(--index) - var(--steps) + var(--passed) + 0.5, var(--size));
-  position: absolute;
-  top: 20px;
+/* The words grow with the browser's font, even where the window's width holds them back. */
+.offer, .room {
   display: grid;
+  grid-area: 2 / 1;
   grid-template-rows: 1fr auto;
+  align-self: start;
   place-items: center;
   gap: 0;
   width: calc(var(--pitch) - 18px);
   min-height: 118px;
   padding: 10px 8px;
+  font-size: min(1.0625rem, 1.6vw + 0.5rem - 8px);
+  line-height: 1.15;
+}
+
+/* --along runs from 0 to --size, and a card fades out at one end as it comes round to the other. */
+.offer {
+  --along: mod(var(--index) - var(--steps) + var(--passed) + 0.5, var(--size));
+  position: relative;
   border-radius: 6px;
   background: #d5c3a1;
   box-shadow: 0 3px 8px #0007;
   color: var(--ink);
-  font-size: min(1.0625rem, 1.6vw);
-  line-height: 1.15;
   text-align: center;
   white-space: normal;
   text-wrap: balance;
@@ -46,7 +52,7 @@
 
 /* Two statements take twice the words, so they get a wider card and a smaller hand. */
 @media (min-width: 900px) and (min-height: 501px) {
-  .offer.joined {
+  .joined {
     width: calc(var(--pitch) - 14px);
     padding: 10px 4px 7px;
     font-size: min(1rem, 0.4rem + 0.8vw);
@@ -54,10 +60,11 @@
   }
 }
 
-/* A room is an unseen card, with the same words and a blank as large as any length. */
-.room { display: none; visibility: hidden; }
+/* A room is an unseen card, with the same words and length, and a blank for any icon. */
+.room { visibility: hidden; }
 .room::before { content: attr(data-words); }
-.room::after { content: ""; width: calc(2.6rem + 21px); }
+.room::after { content: attr(data-mark); }
+.with-icon::after { line-height: 1.15; text-indent: calc(1.15em + 5px); }
 
 /* This is the clothes peg. */
 .offer::before {
@@ -76,7 +83,7 @@
 .offer.song { border-radius: 18px; background: #8fc9a0; }
 .offer.song[aria-current] { background: var(--song); }
 
-.mark {
+.mark, .room::after {
   display: flex;
   align-items: center;
   gap: 5px;
@@ -119,17 +126,11 @@
   .line {
     --gap: clamp(3px, 5.5vh - 34px, 6px);
     grid-template: repeat(var(--rows), 1fr) / minmax(0, 1fr);
-    gap: 0;
-    height: auto;
+    min-height: 0;
     background: none;
   }
 
-  .line p { grid-area: 1 / 1 / -1; }
-
   .offer, .room {
-    position: relative;
-    top: 0;
-    display: grid;
     grid-area: 1 / 1;
     grid-template: 1fr / 1fr auto;
     align-self: stretch;
@@ -138,7 +139,8 @@
     width: min(100% - 8px, 30rem);
     min-height: 34px;
     margin-block: calc(var(--gap) / 2);
-    padding: 1px 6px 1px 10px;
+    padding-block: calc(0.5rem - 7px);
+    padding-inline: 10px 6px;
     font-size: min(1rem, 4vw);
     line-height: 1;
     text-align: start;
@@ -152,7 +154,7 @@
   .joined { font-size: min(0.875rem, 3.75vw); }
   .offer::before { content: none; }
   .offer[aria-current] { scale: 1; }
-  .mark { padding: 3px 8px; font-size: 1rem; }
+  .mark, .room::after { padding: 3px 8px; font-size: 1rem; }
   .fuse { bottom: 0; height: 2px; }
 
   /* Say it shares a row with Stop and Take back, so that all are in reach. To make room, their

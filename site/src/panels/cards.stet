@@ -19,13 +19,7 @@ pub view Cards() {
       for index, card in game.cards key index { <HangingCard card={card} index={index}/> }
 
       // The line keeps room for all of the ravine's cards, so that saying one moves no button.
-      for index, card in game.level.ravine.puzzle.cards key index {
-        <span
-          class="room"
-          class.joined={card.statement is not :simple(_)}
-          data-words={wording.sentence(card)}
-        ></span>
-      }
+      for index, card in game.level.ravine.puzzle.cards key index { <Room card={card}/> }
       if game.cards.is_empty() { <p>"He has nothing left to say."</p> }
     </div>
     <p class="sr-only" aria-live="polite">
@@ -60,6 +54,16 @@ view HangingCard(card: Card, index: Int) {
       <span class="fuse" style.animation-duration="{game.time_in_spotlight.ms()}ms"></span>
     }
   </button>
+}
+
+view Room(card: Card) {
+  <span
+    class="room"
+    class.joined={card.statement is not :simple(_)}
+    class.with-icon={card.voice != :spoken}
+    data-words={wording.sentence(card)}
+    data-mark="{card.mark} ft"
+  ></span>
 }
 
 view Controls() {

@@ -1,6 +1,6 @@
 hgroup { display: block; padding: 10px 14px 8px; text-align: center; }
 hgroup p { margin: 0; color: var(--faded); font-size: 0.9rem; font-style: italic; }
-h2 { margin: 0; font-size: 1.35rem; }
+h2 { margin: 0; font-size: 1.35rem; overflow-wrap: anywhere; }
 
 .measures { display: grid; grid-template-columns: repeat(3, 1fr); gap: 0; margin: 0; padding: 6px; background: #0003; text-align: center; }
 dt { color: var(--faded); font-size: 0.85rem; }
