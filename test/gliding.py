@@ -4,6 +4,7 @@
 A page test finishes each transition at once, so it can't see the cards glide. This script keeps
 the page's clock, so that a slow machine gets the same answers.
 """
+import itertools
 import sys
 
 sys.dont_write_bytecode = True
@@ -43,14 +44,46 @@ UNTIL_THE_CARDS_MOVE = """async () => {
   for (const before = place(); place() == before; ) await pass(10)
 }"""
 
-# These are ravine 3's first two cards, and what the transcript makes of each as an opening remark.
-SAID_A = ["There are more crows than trees.", "True −1", "1 → 0 ft"]
-SAID_B = ["There are more clouds than sheep.", "Lie +5", "1 → 6 ft"]
+# A card's place is the middle of its top, since it swells from there.
+PLACE = """card => {
+  const box = card.getBoundingClientRect()
+  return [box.x + box.width / 2 + scrollX, box.y + scrollY]
+}"""
+
+# Every ten milliseconds: the card that's marked as lit, those that have the gold ring, the one
+# that's nearest to the spotlight's place, and how far from it that one is.
+WATCH = """async (time, [x, y]) => {
+  const sights = [], place = """ + PLACE + """
+  for (let passed = 0; passed < time; passed += 10) {
+    const cards = [...document.querySelectorAll('.offer')]
+    const words = card => card.querySelector('.words').textContent
+    const distance = card => Math.hypot(place(card)[0] - x, place(card)[1] - y)
+    const nearest = cards.toSorted((one, other) => distance(one) - distance(other))[0]
+    sights.push({
+      lit: words(cards.find(card => card.ariaCurrent)),
+      ringed: cards.filter(card => getComputedStyle(card).boxShadow.endsWith(' 3px')).map(words),
+      nearest: words(nearest),
+      distance: distance(nearest),
+    })
+    await pass(10)
+  }
+  return sights
+}"""
+
+# These are ravine 3's cards, in order.
+A = "There are more crows than trees."
+B = "There are more clouds than sheep."
+C = "There are exactly 3 sheep."
+D = "The crows and trees are equal in number."
+E = "There is exactly 1 cloud."
+
+SAID_A = [A, "True −1", "1 → 0 ft"]
+SAID_B = [B, "Lie +5", "1 → 6 ft"]
 
 
-def begin(tab):
+def begin(tab, ravine=3):
     tab.run("() => { if (location.port) localStorage.clear() }")
-    tab.visit("/?ravine=3")
+    tab.visit(f"/?ravine={ravine}")
     wait(tab, 0)
 
 
@@ -74,6 +107,52 @@ def expect(what, seen, expected):
         sys.exit(f"{what}: found {seen}, and expected {expected}")
 
 
+def spotlight_place(tab):
+    """The cards have to be at rest."""
+    return tab.run(f"() => ({PLACE})(document.querySelector('.offer[aria-current]'))")
+
+
+def lengths_of_runs(values):
+    return [(value, 10 * len(list(run))) for value, run in itertools.groupby(values)]
+
+
+def check_rolling(tab, what, leeway):
+    """Watches a line that has just been drawn, until it has rolled on twice."""
+    wait(tab, 1000)
+    sights = tab.run(WATCH, 7000, spotlight_place(tab))
+    astray = lengths_of_runs(sight["lit"] != sight["nearest"] for sight in sights)
+    expect(f"{what}, the milliseconds for which the lit card wasn't the nearest",
+           [time for is_astray, time in astray if is_astray and time > leeway], [])
+    expect(f"{what}, the moments when the ring wasn't on the lit card",
+           sum(sight["ringed"] != [sight["lit"]] for sight in sights), 0)
+    turns = lengths_of_runs(sight["lit"] for sight in sights)
+    expect(f"{what}, the length of each turn", [round(time, -2) for _, time in turns],
+           [2500, 3500, 1000])
+    return sights
+
+
+def check_move(tab, key, delay, card):
+    """After a move in mid-glide, `card` is lit at once, comes to the spotlight, and is said."""
+    what = f"after “{key}”, {delay} ms into the glide"
+    begin(tab)
+    wait(tab, 1000)
+    place = spotlight_place(tab)
+    press(tab, " ")
+    tab.run(UNTIL_THE_CARDS_MOVE)
+    wait(tab, delay)
+    press(tab, key)
+    sights = tab.run(WATCH, 1000, place)
+    expect(f"{what}, the lit cards", {sight["lit"] for sight in sights}, {card})
+    expect(f"{what}, the card at rest", (sights[-1]["nearest"], round(sights[-1]["distance"])),
+           (card, 0))
+
+    # A line with more or fewer cards is drawn afresh, and so has no gliding to do.
+    if key in [" ", "z", "r"]:
+        expect(f"{what}, the nearest cards", {sight["nearest"] for sight in sights}, {card})
+    press(tab, " ")
+    expect(f"{what}, the card that's said", transcript(tab)[-3], card)
+
+
 with open_tab() as tab:
     tab.call("Page.enable")
     tab.call("Page.addScriptToEvaluateOnNewDocument", source=CLOCK)
@@ -90,3 +169,28 @@ with open_tab() as tab:
         press(tab, "ArrowRight")
         press(tab, " ")
         expect(f"a press just after the right arrow at {screen}", transcript(tab), SAID_B)
+
+        # These have three cards, six and seven.
+        for ravine in [1, 12, "H25"]:
+            begin(tab, ravine)
+            check_rolling(tab, f"on ravine {ravine} at {screen}", leeway=100)
+
+        begin(tab, 1)
+        press(tab, " ")
+        check_rolling(tab, f"with two cards left at {screen}", leeway=100)
+
+    # He has said A, and the line is rolling on from B to C.
+    tab.resize(1280, 800)
+    for key, before_halfway, after_halfway in [
+        ("ArrowRight", C, D), ("ArrowLeft", E, B), ("s", B, C),
+        (" ", C, D), ("z", A, A), ("r", A, A),
+    ]:
+        check_move(tab, key, 100, before_halfway)
+        check_move(tab, key, 400, after_halfway)
+
+    tab.call("Emulation.setEmulatedMedia",
+             features=[{"name": "prefers-reduced-motion", "value": "reduce"}])
+    begin(tab)
+    sights = check_rolling(tab, "with reduced motion", leeway=0)
+    expect("with reduced motion, the lit card's distances from the spotlight",
+           {round(sight["distance"]) for sight in sights}, {0})
