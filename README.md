@@ -42,6 +42,7 @@ Where the brief is silent:
 - A kept attempt that can't be read or replayed is dropped. Nothing that's kept wins a star without a crossing, or loses one. If the browser can't save, the game still plays, and coming back gives the last position that was saved. If that lacks a hint that has since been given, the ravine opens fresh instead.
 - Two presses of the main button within half a second count as one, unless another move comes between them.
 - Time only moves the line. It changes no scene.
+- He says the card that's lit at the press, which for a click or a tap is when it's let go. Each card is lit for 3.5 seconds. As the line rolls on by itself, the old card stays lit until the next is nearer the spotlight's place, give or take 0.1 seconds. If the line is stopped before then, the old card glides back. A card that the player brings into the spotlight, by any move, is lit at once. With reduced motion, the cards jump as the light passes.
 - A number always means the same ravine, since links and saved stars go by it. So does each of H1 to H30, which has its own stars and its own kept attempt.
 - The address always names the ravine. One that doesn't opens the first uncrossed ravine, and is replaced. If it gave a ravine that isn't valid, the page says so, in the title's place, until the next move. Picking a ravine is a move, but opening a dialog or turning the sound off isn't.
 - **Ravines** lists the story, all of the High Road, and then the open road's crossed ravines and its first uncrossed one, in order of number. The story and the High Road each have their own total.

@@ -9,6 +9,7 @@ import ./sound { Speaker }
 import ./story
 
 pub const time_in_spotlight = 3500ms
+pub const time_to_glide = 550ms
 const time_to_breathe = 500ms
 
 // A dialog that covers the game.
@@ -22,6 +23,7 @@ var play = arrive_at(@addressed)
 pub var is_link_invalid = false
 pub var leaflet: Leaflet? = none
 var motion = Motion.rolling
+var is_time_nearly_up = false
 
 tested claim id_in_address() == @play.id
 
@@ -37,6 +39,9 @@ pub live is_home = @id == :numbered(story.levels.size)
 pub live award = @play.award()
 pub live is_stopped = @motion != :rolling
 pub live is_rolling = not @is_stopped and not @is_across and @cards.size > 1 and @leaflet is none
+
+// The cards have set off for their next places, but the one that's leaving is still lit.
+pub live is_setting_off = @is_rolling and @is_time_nearly_up
 
 fn id_in_address() -> RavineId? { RavineId.parse(try router.query("ravine")) }
 
@@ -100,7 +105,8 @@ action draw_breath() {
   await sleep(time_to_breathe)
 }
 
-// A card gets its full time in the spotlight, however it came to be there.
+// A card gets its full time in the spotlight, however it came to be there. The cards set off half a
+// glide before that's up, so that the light passes to the next card as it becomes the nearer.
 task roll_line {
   run while @is_rolling
   restart on @steps, @cards
@@ -109,7 +115,10 @@ task roll_line {
   claim before Play.wind(_, distance) { distance == 1 }
   claim Play.new never called
 
-  await sleep(time_in_spotlight)
+  @is_time_nearly_up = false
+  await sleep(time_in_spotlight - time_to_glide / 2)
+  @is_time_nearly_up = true
+  await sleep(time_to_glide / 2)
   @play.wind(1)
 }
 

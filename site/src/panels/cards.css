@@ -3,6 +3,7 @@
 /* There's room for seven cards, less the gap after the last. They hang in the middle row, which is
    as tall as they need, and the last row is for the one that swells in the spotlight. */
 .line {
+  --steps: var(--wound);
   --pitch: min((100cqw + 14px) / 7, 184px);
   display: grid;
   grid-template: 20px 1fr 0.09fr / minmax(0, 1fr);
@@ -12,7 +13,12 @@
   background:
     linear-gradient(90deg, transparent, #b9976b 8% 92%, transparent) 0 14px / 100% 2px no-repeat,
     radial-gradient(170px 78px, #ffd98a66, transparent);
-  transition: --steps 0.55s ease-in-out;
+  transition: --steps ease-in-out;
+}
+
+/* A line that doesn't glide has no need to set off early, and jumps as the light does. */
+@media (prefers-reduced-motion: no-preference) {
+  .setting-off { --steps: calc(var(--wound) + 1); }
 }
 
 .line p { grid-area: 1 / 1 / -1; color: var(--faded); font-style: italic; }
@@ -46,7 +52,7 @@
   translate: calc((var(--along) - var(--passed) - 0.5) * var(--pitch)) 0;
   opacity: calc(2 * min(var(--along), var(--size) - var(--along)));
   transform-origin: top;
-  transition: scale 0.3s, background-color 0.3s, box-shadow 0.3s;
+  transition: scale 0.3s;
   animation: swing 0.7s ease-out;
 }
 

@@ -11,8 +11,10 @@ pub view Cards() {
     // the line from spinning when a card leaves it.
     <div
       class="line"
+      class.setting-off={game.is_setting_off}
       key={game.cards.size}
-      style.--steps={game.steps}
+      style.transition-duration="{game.time_to_glide.ms()}ms"
+      style.--wound={game.steps}
       style.--size={game.cards.size}
       style.--passed={line.passed(game.cards.size)}
     >
