@@ -150,3 +150,27 @@ test "of two tabs on one ravine, the attempt of the one that struck out last is 
   second.reload()
   expect transcript(second) == [d, c]
 }
+
+test "after a strike that crosses, the next keys don't skip the result" {
+  tab = having_said("3", [d, b, c, e])
+  expect nose(tab) == "14 ft"
+  tab.click("Strike out remark 1")
+  for key in ["space", "enter"] {
+    wait(150ms)
+    tab.press(key)
+  }
+
+  expect tab.address() == "/?ravine=3" and tab.count(css(".awards .won")) == 3
+  wait(1s)
+  tab.press("space")
+  expect tab.address() == "/?ravine=4"
+}
+
+test "after a strike that doesn't cross, the space bar speaks at once" {
+  tab = having_said("3", [b, d, c])
+  tab.click("Strike out remark 2")
+  expect nose(tab) == "10 ft"
+  wait(100ms)
+  tab.press("space")
+  expect nose(tab) == "16 ft" and transcript(tab) == [b, c, d]
+}
