@@ -174,3 +174,39 @@ test "after a strike that doesn't cross, the space bar speaks at once" {
   tab.press("space")
   expect nose(tab) == "16 ft" and transcript(tab) == [b, c, d]
 }
+
+// Takes him across ravine 3 by one of the moves that can.
+fn crossed_by(move: Str) -> BrowserTab {
+  tab = having_said("3", if move.starts_with("×") { [d, b, c, e][..] } else { [b, c][..] })
+  while not move.starts_with("×") and in_spotlight(tab) != e { tab.press("right") }
+
+  match move {
+    "Say it" => tab.click("Say it")
+    "the card" => tab.click(css(".offer[aria-current]"))
+    "space" => tab.press("space")
+    "× by click" => tab.click("Strike out remark 1")
+    "× by enter" => tab.press_in("Strike out remark 1", "enter")
+    else => tab.press_in("Strike out remark 1", "space")
+  }
+
+  tab
+}
+
+test "however he crosses, the main button rests for half a second, however it's pressed" {
+  set_time_limit(180s)
+  tab = crossed_by(each("Say it", "the card", "space", "× by click", "× by enter", "× by space"))
+  for press in ["space", "enter", "click", "space in the theater"] {
+    wait(110ms)
+    match press {
+      "click" => tab.click("Next ravine")
+      "space in the theater" => tab.press_in(css("#theater"), "space")
+      key => tab.press_in("Next ravine", key)
+    }
+
+    expect (press, tab.address(), tab.count(css(".awards .won"))) == (press, "/?ravine=3", 3)
+  }
+
+  wait(100ms)
+  tab.press("space")
+  expect tab.address() == "/?ravine=4"
+}
