@@ -34,13 +34,13 @@ Where the brief is silent:
 - Until he's across, each remark in the transcript has a × that strikes it out. Its card returns to its old place on the line, in the spotlight. The later remarks are said again in order, and so are judged afresh: their verdicts, evidence and lengths may change. Striking out the last remark is just the same as **Take back**.
 - If the nose fits as those remarks are said again, he crosses there and then, with the usual stars and tune. Any remarks after that one are left unsaid, and don't count. Otherwise striking out makes no sound.
 - A remark that's struck out costs no star and doesn't count toward the fewest, and **Take back** never brings it back. No card is ever lost or doubled: each is either on the line or in the transcript.
-- A double click or tap on a × strikes out one remark. After a × is pressed, by any means, the space bar says the card in the spotlight.
+- A double click or tap on a × strikes out one remark. After a × is pressed, by any means, the space bar says the card in the spotlight at once, unless he has crossed.
 - Crossing wins a star, using the fewest remarks wins another, and doing without a hint wins a third.
 - A hint belongs to the attempt, which then never wins the third star. Reloading, leaving and starting over don't forget it. Crossing ends the attempt, so the next one starts fresh.
 - An unfinished attempt is kept for each ravine. Coming back gives just the position that saying the same cards from the start gives, with the first card that's left in the spotlight, no hint on show and no sound.
 - Each tab plays its own attempt. The one that last said, took back, struck out, started over or asked is kept. Z and R don't count when there's no remark to undo, and nor does playing again.
 - A kept attempt that can't be read or replayed is dropped. Nothing that's kept wins a star without a crossing, or loses one. If the browser can't save, the game still plays, and coming back gives the last position that was saved. If that lacks a hint that has since been given, the ravine opens fresh instead.
-- Two presses of the main button within half a second count as one, unless another move comes between them.
+- Two presses of the main button within half a second count as one, unless another move comes between them. A strike that crosses counts as the first of the two, so the next key doesn't skip the result.
 - Time only moves the line. It changes no scene.
 - He says the card that's lit at the press, which for a click or a tap is when it's let go. Each card is lit for 3.5 seconds. As the line rolls on by itself, the old card stays lit until the next is nearer the spotlight's place, give or take 0.1 seconds. If the line is stopped before then, the old card glides back. A card that the player brings into the spotlight, by any move, is lit at once. With reduced motion, the cards jump as the light passes.
 - A number always means the same ravine, since links and saved stars go by it. So does each of H1 to H30, which has its own stars and its own kept attempt.

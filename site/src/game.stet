@@ -97,8 +97,8 @@ pub fn go_on() {
 
 pub fn take_high_road() { go_to(:high(road.high_road_entrance(saved.on_high_road))) }
 
-// The main button does nothing while this runs, so a double click counts as one press. Any other
-// move cuts it short, since the press after that is meant.
+// The main button does nothing while this runs, so a double click counts as one press, and a result
+// isn't skipped. Any other move cuts it short, since the press after that is meant.
 action draw_breath() {
   restart if running
 
@@ -176,6 +176,7 @@ pub fn strike_out(place: Int) {
   // Without that remark, the later ones may be just enough to take him across.
   if @is_across and @attempt.turns.last() is some(turn) {
     saved.record(@play)
+    draw_breath()
     if not saved.is_muted { sound.play(turn) }
   }
 }
