@@ -33,3 +33,16 @@ test "at a dead end he says how far to go back, and doesn't repeat stale advice"
   tab.click(each("Take back", "Start over"))
   expect heard(tab).starts_with("Every lie makes your nose longer")
 }
+
+test "on ravine 12, what he says of “I just told a lie” is how it's judged" {
+  tab = open_tab("/?ravine=12")
+  expect heard(tab) == "“I just told a lie” is true after a lie, and a lie after a truth."
+  effects = css(".script .verdict, .lengths")
+  say(tab, "I just mentioned the trees.")
+  say(tab, "I just told a lie.")
+  expect tab.texts(effects) == ["Lie +7", "1 → 8 ft", "True −3", "8 → 5 ft"]
+  tab.click("Start over")
+  say(tab, "The trees and sheep are equal in number.")
+  say(tab, "I just told a lie.")
+  expect tab.texts(effects) == ["True −1", "1 → 0 ft", "Lie +3", "0 → 3 ft"]
+}
