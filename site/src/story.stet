@@ -132,7 +132,7 @@ pub const levels: List<Level> = [
   level(
     :three,
     "The Confessional",
-    "Own up to a lie and you’ve told the truth. Own up to a truth and you’ve lied.",
+    "“I just told a lie” is true after a lie, and a lie after a truth.",
     span: 15,
     scene: Scene { crows: 3, trees: 5, sheep: 5, clouds: 2 },
     cards: [

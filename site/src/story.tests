@@ -31,11 +31,6 @@ test "no ravine offers the same statement twice" {
 // The verdict that the advice gives to these words after a truth or a lie, going by its English.
 fn taught_verdict(advice: Str, words: Str, is_after_truth: Bool) -> Bool? {
   previous = if is_after_truth { "a truth" } else { "a lie" }
-  if words == if is_after_truth { "I just told the truth" } else { "I just told a lie" } {
-    if advice.contains("Own up to {previous} and you’ve told the truth") { return true }
-    if advice.contains("Own up to {previous} and you’ve lied") { return false }
-  }
-
   if not advice.contains("“{words}”") { return none }
   if advice.contains("true after {previous}") { return true }
   if advice.contains("a lie after {previous}") { return false }
