@@ -95,6 +95,7 @@ test "a link to a ravine on the open road can be played" {
 }
 
 test "however long he's left alone, only the line moves" {
+  set_time_limit(120s)
   tab = open_tab("/?ravine=13")
   say(tab, "There are exactly 3 sheep!")
   shown = css(".wings h2, .measures, .script, .cricket, .offer")

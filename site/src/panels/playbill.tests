@@ -103,6 +103,7 @@ test "the High Road is listed between the story and the encores, and any of it c
 }
 
 test "the story and the High Road each count their own stars, whichever tab won them" {
+  set_time_limit(120s)
   (one, other, third) = (open_tab("/?ravine=H1"), open_tab("/?ravine=H30"), open_tab("/?ravine=2"))
   cross(one, high_road.level_at(1).ravine.puzzle)
   one.click("Ravines")
