@@ -48,7 +48,7 @@ Where the brief is silent:
 - **Ravines** lists the story, all of the High Road, and then the open road's crossed ravines and its first uncrossed one, in order of number. The story and the High Road each have their own total.
 - After ravine 2⁶³ − 2, the road comes round to 21.
 - The picture shows the scene that's judged.
-- At 375×667, 844×390, 900×700, 960×600 and 1024×600, a ravine opens with the scene, the spotlight, **Say it**, **Stop** and **Take back** wholly on the screen, and no card's words cut off. The cricket's words never move those buttons.
+- At 375×667, 844×390, 900×700, 960×600 and 1024×600, with the browser's usual font size of 16 pixels, a ravine opens with the scene, the spotlight, **Say it**, **Stop** and **Take back** wholly on the screen, and no card's words cut off. The cricket's words never move those buttons.
 - In any window of at least 280 pixels each way, every card shows all of its words and its length, in type of at least 10 pixels. The page may scroll up and down, but never sideways.
 - With any font size from 16 to 24 pixels, the cards are whole at the five sizes above, and at 1280×800 and 1920×950. The buttons may then take a scroll. At those last two sizes, a larger font gives larger words on the cards.
 
@@ -69,6 +69,7 @@ The proofs are about the rules, and not the page around them. So for all that fo
 
 - the page shows what the rules worked out, in the cards' English, the picture, the transcript, the cricket's words, the stars and the list of ravines
 - each key, button and × makes the right move, and a double press counts once
+- the card that looks lit is the one in the spotlight, and the light passes at the right moment
 - each address opens the right puzzle
 - attempts and stars are saved at the right moments and read back, with the High Road's stars kept apart
 
@@ -103,9 +104,12 @@ Some conditions aren't proved, but are checked as the game runs, such as that a 
 - **The road's generator finds a ravine.** It tries puzzles until the solver accepts one, and is tested on the first 200 numbers and on random ones.
 - **The picture shows the scene.** Tests count what's in sight, and check that nothing covers it, on phones too. test/picture.py also counts by pixels, and fails if a thing is transparent or hardly differs from its background. It looks only at how seven ravines open, under all five skies, and at the sheep that a song draws on H3, on a desktop's screen.
 - **The page follows the rules.** audience.tests plays eight ravines, two of them on the High Road, by what can be seen, against a model that uses none of the game's code. It compares the scene, the spotlight, the transcript, the hints and the saved stars, across reloads, visits elsewhere and remarks that are struck out. Other tests cover the ruler, the keys, the focus after a ×, quick and double presses, several tabs, bad links, and damaged or full storage, and one plays the whole story. After every event in them, the address has to name the ravine that's open. test/back.py tries Back to a page that the browser has kept in memory.
-- **It fits the screen.** At the five sizes above, the whole story, all of the High Road and two of the open road's ravines open with the buttons in reach and each card's words inside it, and on ravines 1, 20 and H25 the cricket doesn't move the buttons. With six remarks on H25, each × can be scrolled to, covers no word, and strikes out just its own remark at a double click or tap. On other phones from 280 pixels wide, either way up, the scene, the spotlight and **Say it** fit on the screen together, though that may take a scroll, the longest joined cards can be read, and nothing runs off the side. On larger screens, nothing beside the stage is cut off. Enlarged text was checked only by eye. The words were measured in Liberation Serif, and a device may have a wider font.
+- **It fits the screen.** At the five sizes above, the whole story, all of the High Road and two of the open road's ravines open with the buttons in reach and each card's words inside it, and on ravines 1, 20 and H25 the cricket doesn't move the buttons. With six remarks on H25, each × can be scrolled to, covers no word, and strikes out just its own remark at a double click or tap. On other phones from 280 pixels wide, either way up, the scene, the spotlight and **Say it** fit on the screen together, though that may take a scroll, the longest joined cards can be read, and nothing runs off the side. On larger screens, nothing beside the stage is cut off. The words were measured in Liberation Serif, and a device may have a wider font.
+- **The cards can be read,** in and out of the spotlight, and the page doesn't scroll sideways. test/legible.py tries each ravine of the story and the High Road in six windows of 280 pixels or more, drawn from all shapes and from the edges of each layout. test/enlarged.py tries each with a font of 24 pixels at the seven sizes above, and with one smaller font at one of them. Both also follow a few ravines to a crossing, and to their last card.
+- **He says the card that's lit.** test/gliding.py keeps the page's clock, and looks every ten milliseconds at which card is lit and which is nearest, on the level line and the upright one, and with reduced motion. It also makes moves in mid-glide. Page tests cross by every kind of move, and press the main button during its rest.
+- **The cricket's introductions** were checked by reading. Tests check only ravine 12's rule, and the ways across that he counts on 17 and 20.
 
-The animations were checked only by eye. With 1,000 ravines crossed, the list was timed by hand, and opens in about half a second. Tests check that notes are played, and are stopped when the sound is turned off, but not how they sound.
+The other animations were checked only by eye. With 1,000 ravines crossed, the list was timed by hand, and opens in about half a second. Tests check that notes are played, and are stopped when the sound is turned off, but not how they sound.
 
 ## The code
 
