@@ -153,6 +153,24 @@ def check_move(tab, key, delay, card):
     expect(f"{what}, the card that's said", transcript(tab)[-3], card)
 
 
+def check_dialog(tab):
+    """A dialog that opens early in a glide brings the lit card back, to have its full time anew."""
+    begin(tab)
+    wait(tab, 1000)
+    place = spotlight_place(tab)
+    tab.run(UNTIL_THE_CARDS_MOVE)
+    wait(tab, 100)
+    tab.run("""() => document.querySelector('[aria-label="How to play"]').click()""")
+    wait(tab, 5000)
+    tab.run("""() => document.querySelector('[aria-label="Close"]').click()""")
+    wait(tab, 0)
+    sights = tab.run(WATCH, 4010, place)
+    expect("as the dialog closes, the card at rest",
+           (sights[0]["nearest"], round(sights[0]["distance"])), (A, 0))
+    expect("0, 3 and 4 seconds after the dialog, the lit cards",
+           [sights[time // 10]["lit"] for time in [0, 3000, 4000]], [A, A, B])
+
+
 with open_tab() as tab:
     tab.call("Page.enable")
     tab.call("Page.addScriptToEvaluateOnNewDocument", source=CLOCK)
@@ -187,6 +205,8 @@ with open_tab() as tab:
     ]:
         check_move(tab, key, 100, before_halfway)
         check_move(tab, key, 400, after_halfway)
+
+    check_dialog(tab)
 
     tab.call("Emulation.setEmulatedMedia",
              features=[{"name": "prefers-reduced-motion", "value": "reduce"}])

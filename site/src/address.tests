@@ -1,6 +1,6 @@
 // The address always names the ravine.
 import test_tabs { css, open_tab, wait }
-import ./playing { lie_for_2, lie_for_3, nose, ravine_name, say }
+import ./playing { in_spotlight, lie_for_2, lie_for_3, nose, ravine_name, say, truth_for_1 }
 
 with test_tabs
 
@@ -67,4 +67,27 @@ test "a High Road ravine has one spelling, and no bare address opens one" {
   tab.store(:local, "high-road", `{"best":[[1,3]]}`)
   tab.visit("/")
   expect tab.address() == "/?ravine=1"
+}
+
+test "a bad link brings back a kept attempt, and its notice outlasts muting but not a strike" {
+  tab = open_tab("/?ravine=1")
+  for sentence in [truth_for_1, lie_for_2] { say(tab, sentence) }
+  expect nose(tab) == "2 ft"
+  tab.visit("/?ravine=none")
+  expect ravine_name(tab) == "1. Fibber’s Ditch" and nose(tab) == "2 ft" and tab.is_visible(notice)
+  tab.click("Turn sound off")
+  expect tab.is_visible(notice)
+  tab.click("Strike out remark 1")
+  expect not tab.is_visible(notice) and nose(tab) == "3 ft" and in_spotlight(tab) == truth_for_1
+}
+
+test "a number with zeros in front opens the same ravine, and the same attempt" {
+  boast = "My nose is an even number of feet."
+  tab = open_tab("/?ravine=7")
+  say(tab, boast)
+  remark = css(".script q, .script .verdict, .lengths")
+  expect tab.texts(remark) == [boast, "Lie +4", "1 → 5 ft"]
+  tab.visit("/?ravine=007")
+  expect ravine_name(tab) == "7. Evens and Odds" and not tab.is_visible(notice)
+  expect tab.texts(remark) == [boast, "Lie +4", "1 → 5 ft"]
 }

@@ -210,3 +210,33 @@ test "however he crosses, the main button rests for half a second, however it's 
   tab.press("space")
   expect tab.address() == "/?ravine=4"
 }
+
+test "on the High Road, a strike that crosses after a hint wins two of that road's stars" {
+  tab = having_said("H3", [
+    "There are exactly 4 sheep.",
+    song,
+    "My nose is shorter than 4 feet ♪",
+    after_song,
+  ])
+  expect tab.texts(css(".lengths")) == ["1 → 0 ft", "0 → 5 ft", "5 → 11 ft", "11 → 7 ft"]
+  tab.click("Ask the cricket")
+  expect tab.has_text(css(".cricket p"), "Take back 4 remarks.")
+  strike(tab, 1)
+  expect tab.texts(css(".lengths")) == ["1 → 6 ft", "6 → 12 ft", "12 → 8 ft"]
+  expect tab.count(css(".awards .won")) == 2 and tab.is_visible("The cricket helped")
+  tab.click("Ravines")
+  expect tab.texts(css(".total")) == ["0 of the story’s 60 stars", "2 of the High Road’s 90 stars"]
+  tab.reload()
+  expect tab.address() == "/?ravine=H3" and nose(tab) == "1 ft" and transcript(tab).is_empty()
+}
+
+test "another move ends the rest after a strike that crosses" {
+  tab = having_said("3", [d, b, c, e])
+  tab.click("Strike out remark 1")
+  for key in ["right", "space"] {
+    wait(100ms)
+    tab.press(key)
+  }
+
+  expect tab.address() == "/?ravine=4" and tab.stored(:local, "progress") == `{"best":[[3,3]]}`
+}

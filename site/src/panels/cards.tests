@@ -65,3 +65,16 @@ test "a sung card and a shouted one are each marked as such" {
   expect tab.texts(css(".offer.shout .words")).map(text => text.ends_with("!")) == [true]
   expect tab.count(css(".song .mark svg")) == 1 and tab.count(css(".mark svg")) == 2
 }
+
+test "a click that's held while the line rolls says the card that's lit when it's let go" {
+  tab = open_tab("/?ravine=3")
+  wait(2500ms)
+  tab.hover("Say it")
+  tab.pointer_down()
+  expect in_spotlight(tab) == "There are more crows than trees."
+  wait(2s)
+  expect tab.is_visible("He hasn’t said a word.")
+  tab.pointer_up()
+  expect tab.texts(css(".script q, .script .verdict, .lengths"))
+    == ["There are more clouds than sheep.", "Lie +5", "1 → 6 ft"]
+}

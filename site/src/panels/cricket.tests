@@ -46,3 +46,30 @@ test "on ravine 12, what he says of “I just told a lie” is how it's judged" 
   say(tab, "I just told a lie.")
   expect tab.texts(effects) == ["True −1", "1 → 0 ft", "Lie +3", "0 → 3 ft"]
 }
+
+test "Roll leaves his card behind but keeps his hint, and asking again holds the line again" {
+  his_card = "There are more clouds than sheep."
+  tab = open_tab("/?ravine=2")
+  tab.click("Ask the cricket")
+  expect in_spotlight(tab) == his_card
+  tab.click("Roll")
+  wait(4s)
+  expect in_spotlight(tab) == "There are more trees than crows." and heard(tab).contains(his_card)
+  tab.click("Ask the cricket")
+  expect in_spotlight(tab) == his_card
+  wait(4s)
+  expect in_spotlight(tab) == his_card
+}
+
+test "a hint to take remarks back doesn't hold the line" {
+  hint = "There’s no way across from here. Take back 2 remarks."
+  tab = open_tab("/?ravine=3")
+  tab.click("Stop")
+  say(tab, "There are more clouds than sheep.")
+  say(tab, "The crows and trees are equal in number.")
+  say(tab, "There are exactly 3 sheep.")
+  for button in ["Roll", "Ask the cricket"] { tab.click(button) }
+  expect heard(tab) == hint and in_spotlight(tab) == "There is exactly 1 cloud."
+  wait(4s)
+  expect heard(tab) == hint and in_spotlight(tab) == "There are more crows than trees."
+}
