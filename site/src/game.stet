@@ -10,7 +10,7 @@ import ./story
 
 pub const time_in_spotlight = 3500ms
 pub const time_to_glide = 550ms
-const time_to_breathe = 500ms
+const time_to_rest = 500ms
 
 // A dialog that covers the game.
 pub type Leaflet = playbill | help
@@ -70,13 +70,7 @@ task follow_revival {
 
 fn reopen() {
   @play = arrive_at(@addressed)
-  @is_link_invalid = false
-  release_line()
-}
-
-pub fn begin() {
-  @play = @play.again()
-  finish_move()
+  tidy_up()
 }
 
 pub fn open(chosen: Leaflet) { @leaflet = chosen }
@@ -86,23 +80,23 @@ pub fn close_leaflet() { @leaflet = none }
 pub fn go_to(chosen: RavineId) {
   close_leaflet()
   @is_link_invalid = false
-  if chosen != @id { router.push("?ravine={chosen.label()}") } else if @is_across { begin() }
+  if chosen != @id { router.push("?ravine={chosen.label()}") } else if @is_across { play_again() }
 }
 
 pub fn go_on() {
-  if draw_breath.running { return }
+  if rest_main_button.running { return }
   go_to(road.next_after(@id, saved.so_far))
-  draw_breath()
+  rest_main_button()
 }
 
 pub fn take_high_road() { go_to(:high(road.high_road_entrance(saved.on_high_road))) }
 
 // The main button does nothing while this runs, so a double click counts as one press, and a result
-// isn't skipped. Any other move cuts it short, since the press after that is meant.
-action draw_breath() {
+// isn't skipped. A move that doesn't start it cuts it short, since the press after that is meant.
+action rest_main_button() {
   restart if running
 
-  await sleep(time_to_breathe)
+  await sleep(time_to_rest)
 }
 
 // A card gets its full time in the spotlight, however it came to be there. The cards set off half a
@@ -122,35 +116,6 @@ task roll_line {
   @play.wind(1)
 }
 
-pub fn stop_or_roll() {
-  @motion = if @is_stopped { :rolling } else { :stopped }
-  finish_move()
-}
-
-pub fn wind(distance: Int) {
-  @play.wind(distance)
-  finish_move()
-}
-
-pub fn bring_to_spotlight(index: Int) {
-  @play.bring_to_spotlight(index)
-  finish_move()
-}
-
-pub fn speak() {
-  // A press doesn't first move the line to another card.
-  claim never uses Play.wind
-
-  if draw_breath.running { return }
-  turn = @play.speak() else return
-  saved.keep_place(@play)
-  if @is_across { saved.record(@play) }
-  @is_link_invalid = false
-  release_line()
-  draw_breath()
-  if not saved.is_muted { sound.play(turn) }
-}
-
 // A tune is set going all at once, so it would play on after the sound was turned off.
 task keep_quiet {
   run while saved.is_muted
@@ -158,51 +123,80 @@ task keep_quiet {
   Speaker.hush()
 }
 
-// A key that has no remark to undo saves nothing, so that it can't replace another tab's attempt.
-live can_undo = not @is_across and not @attempt.turns.is_empty()
-
-pub fn take_back() {
-  could_undo = @can_undo
-  @play.take_back()
-  if could_undo { saved.keep_place(@play) }
-  finish_move()
+// What a move came to, and so what follows it. Each move below ends by naming its row. `changed` is
+// for an attempt that has lost a remark or been given a hint.
+table Outcome     | keeps_place: Bool | records_stars: Bool | rests_button: Bool | sounds: Bool {
+  nothing_to_keep | false             | false               | false              | false
+  changed         | true              | false               | false              | false
+  spoke           | true              | false               | true               | true
+  crossed         | true              | true                | true               | true
 }
 
-pub fn strike_out(place: Int) {
-  @play.strike_out(place)
-  saved.keep_place(@play)
-  finish_move()
-
-  // Without that remark, the later ones may be just enough to take him across.
-  if @is_across and @attempt.turns.last() is some(turn) {
-    saved.record(@play)
-    draw_breath()
-    if not saved.is_muted { sound.play(turn) }
+fn finish_move(outcome: Outcome) {
+  if outcome.keeps_place { saved.keep_place(@play) }
+  if outcome.records_stars { saved.record(@play) }
+  if outcome.rests_button { rest_main_button() } else { rest_main_button.stop() }
+  tidy_up()
+  if outcome.sounds and not saved.is_muted and @attempt.turns.last() is some(turn) {
+    sound.play(turn)
   }
 }
 
-pub fn start_over() {
-  could_undo = @can_undo
-  @play.start_over()
-  if could_undo { saved.keep_place(@play) }
-  finish_move()
+// After a move or an arrival, the notice of a bad link goes, and a line that was waiting on a hint
+// rolls on if the hint has gone.
+fn tidy_up() {
+  @is_link_invalid = false
+  if @shown_hint is none and @motion == :waiting_on_hint { @motion = :rolling }
+}
+
+pub fn speak() {
+  // A press doesn't first move the line to another card.
+  claim never uses Play.wind
+
+  if rest_main_button.running { return }
+  if @play.speak() is none { return }
+  finish_move(if @is_across { :crossed } else { :spoke })
+}
+
+// Without that remark, the later ones may be just enough to take him across.
+pub fn strike_out(place: Int) {
+  @play.strike_out(place)
+  finish_move(if @is_across { :crossed } else { :changed })
+}
+
+pub fn take_back() { undo(() => @play.take_back()) }
+
+pub fn start_over() { undo(() => @play.start_over()) }
+
+// A key that has no remark to undo saves nothing, so that it can't replace another tab's attempt.
+fn undo(unsay: fn()) {
+  has_remark = not @is_across and not @attempt.turns.is_empty()
+  unsay()
+  finish_move(if has_remark { :changed } else { :nothing_to_keep })
 }
 
 pub fn ask_cricket() {
   @play.ask_cricket()
-  if not @is_across { saved.keep_place(@play) }
   if @shown_hint is some(:say(_)) and @motion == :rolling { @motion = :waiting_on_hint }
-  finish_move()
+  finish_move(if @is_across { :nothing_to_keep } else { :changed })
 }
 
-// This follows each of the player's moves, apart from the main button's.
-fn finish_move() {
-  draw_breath.stop()
-  @is_link_invalid = false
-  release_line()
+pub fn play_again() {
+  @play = @play.again()
+  finish_move(:nothing_to_keep)
 }
 
-// A line that was waiting on a hint rolls on once the hint has gone.
-fn release_line() {
-  if @shown_hint is none and @motion == :waiting_on_hint { @motion = :rolling }
+pub fn stop_or_roll() {
+  @motion = if @is_stopped { :rolling } else { :stopped }
+  finish_move(:nothing_to_keep)
+}
+
+pub fn wind(distance: Int) {
+  @play.wind(distance)
+  finish_move(:nothing_to_keep)
+}
+
+pub fn bring_to_spotlight(index: Int) {
+  @play.bring_to_spotlight(index)
+  finish_move(:nothing_to_keep)
 }

@@ -36,7 +36,7 @@ pub fn press(event: KeyEvent) {
     :next => game.wind(1)
     :stop => game.stop_or_roll()
     :take_back => game.take_back()
-    :start_over => if game.is_across { game.begin() } else { game.start_over() }
+    :start_over => if game.is_across { game.play_again() } else { game.start_over() }
     :ask_cricket => game.ask_cricket()
   }
 }

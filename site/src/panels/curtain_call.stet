@@ -25,7 +25,7 @@ pub view CurtainCall(award: Award) {
           <Icon name={icons.mountain}/>{high_road.title}
         </button>
       }
-      <button on.click={game.begin()}><Icon name={icons.rotate_ccw}/>"Play again"</button>
+      <button on.click={game.play_again()}><Icon name={icons.rotate_ccw}/>"Play again"</button>
     </div>
   </section>
 }
