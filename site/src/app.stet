@@ -1,6 +1,8 @@
 import router
+import ./address
 import ./game
 import ./keyboard
+import ./line_clock
 import ./panels/cards { Cards }
 import ./panels/cricket { Cricket }
 import ./panels/curtain_call { CurtainCall }
@@ -30,6 +32,9 @@ claim never uses Play.start_over except [keyboard.press, Cards]
 claim never uses Play.ask_cricket except [keyboard.press, Cricket]
 claim never uses Play.again except [keyboard.press, CurtainCall, Menu]
 
+// Only the line's clock winds it without that counting as a move.
+claim never uses game.let_card_pass except [line_clock.roll_line]
+
 // Once the page has loaded, only a new address or a return to the page opens a ravine.
 claim never uses Play.new except [game.play, game.follow_address, game.follow_revival]
 
@@ -37,7 +42,7 @@ claim never uses Play.new except [game.play, game.follow_address, game.follow_re
 claim never uses road.level_at except [Play.new]
 
 // The page changes its address only in these two, which both give it the label of a ravine.
-claim never uses Nav except [game.go_to, game.complete_address]
+claim never uses Nav except [address.go_to, address.complete]
 claim never uses router.step
 claim never uses router.return_to
 
@@ -51,8 +56,8 @@ view Page() {
   >
     <header>
       // The notice takes the title's place, so that it hides nothing and moves nothing.
-      <h1 class.sr-only={game.is_link_invalid}>"A Nose for Bridges"</h1>
-      if game.is_link_invalid {
+      <h1 class.sr-only={address.is_link_invalid}>"A Nose for Bridges"</h1>
+      if address.is_link_invalid {
         <p class="notice" role="alert">"That link names no ravine."</p>
       }
       <Menu/>

@@ -1,6 +1,7 @@
-// The page's state: the play in progress, and the address, timers and dialogs around it.
+// The play in progress: arriving at a ravine, the player's moves there, and going on to another.
 import browser
-import router
+import ./address
+import ./leaflets
 import ./play { Play }
 import ./ravine_id { RavineId }
 import ./road
@@ -8,24 +9,15 @@ import ./saved
 import ./sound { Speaker }
 import ./story
 
-pub const time_in_spotlight = 3500ms
-pub const time_to_glide = 550ms
 const time_to_rest = 500ms
 
-// A dialog that covers the game.
-pub type Leaflet = playbill | help
+// Whether the line may roll on by itself, which is line_clock.stet's work.
 type Motion = rolling | stopped | waiting_on_hint
 
-// An address that names no ravine opens the first uncrossed one, and is then given its number.
-live addressed: RavineId = id_in_address() else :numbered(saved.so_far.first_uncrossed())
-
-var play = arrive_at(@addressed)
-pub var is_link_invalid = false
-pub var leaflet: Leaflet? = none
+var play = arrive_at(address.ravine)
 var motion = Motion.rolling
-var is_time_nearly_up = false
 
-tested claim id_in_address() == @play.id
+tested claim address.named_ravine() == @play.id
 
 pub live id = @play.id
 pub live level = @play.level
@@ -38,26 +30,13 @@ pub live is_across = @play.is_across()
 pub live is_home = @id == :numbered(story.levels.size)
 pub live award = @play.award()
 pub live is_stopped = @motion != :rolling
-pub live is_rolling = not @is_stopped and not @is_across and @cards.size > 1 and @leaflet is none
-
-// The cards have set off for their next places, but the one that's leaving is still lit.
-pub live is_setting_off = @is_rolling and @is_time_nearly_up
-
-fn id_in_address() -> RavineId? { RavineId.parse(try router.query("ravine")) }
 
 fn arrive_at(ravine: RavineId) -> Play { Play.resume(ravine, saved.bookmark_at(ravine)) }
 
-task complete_address {
-  run while id_in_address() is none
-
-  @is_link_invalid = router.query("ravine") is not none
-  router.replace("/?ravine={@addressed.label()}")
-}
-
 task follow_address {
-  restart on @addressed
+  restart on address.ravine
 
-  if @id != @addressed { reopen() }
+  if @id != address.ravine { reopen() }
 }
 
 // Back can revive a whole page as it was left, though the attempt has been played on since.
@@ -69,58 +48,8 @@ task follow_revival {
 }
 
 fn reopen() {
-  @play = arrive_at(@addressed)
+  @play = arrive_at(address.ravine)
   tidy_up()
-}
-
-pub fn open(chosen: Leaflet) { @leaflet = chosen }
-
-pub fn close_leaflet() { @leaflet = none }
-
-pub fn go_to(chosen: RavineId) {
-  close_leaflet()
-  @is_link_invalid = false
-  if chosen != @id { router.push("?ravine={chosen.label()}") } else if @is_across { play_again() }
-}
-
-pub fn go_on() {
-  if rest_main_button.running { return }
-  go_to(road.next_after(@id, saved.so_far))
-  rest_main_button()
-}
-
-pub fn take_high_road() { go_to(:high(road.high_road_entrance(saved.on_high_road))) }
-
-// The main button does nothing while this runs, so a double click counts as one press, and a result
-// isn't skipped. A move that doesn't start it cuts it short, since the press after that is meant.
-action rest_main_button() {
-  restart if running
-
-  await sleep(time_to_rest)
-}
-
-// A card gets its full time in the spotlight, however it came to be there. The cards set off half a
-// glide before that's up, so that the light passes to the next card as it becomes the nearer.
-task roll_line {
-  run while @is_rolling
-  restart on @steps, @cards
-
-  // Time only winds the line on by a card. app.stet rules out the other moves.
-  claim before Play.wind(_, distance) { distance == 1 }
-  claim Play.new never called
-
-  @is_time_nearly_up = false
-  await sleep(time_in_spotlight - time_to_glide / 2)
-  @is_time_nearly_up = true
-  await sleep(time_to_glide / 2)
-  @play.wind(1)
-}
-
-// A tune is set going all at once, so it would play on after the sound was turned off.
-task keep_quiet {
-  run while saved.is_muted
-
-  Speaker.hush()
 }
 
 // What a move came to, and so what follows it. Each move below ends by naming its row. `changed` is
@@ -137,15 +66,21 @@ fn finish_move(outcome: Outcome) {
   if outcome.records_stars { saved.record(@play) }
   if outcome.rests_button { rest_main_button() } else { rest_main_button.stop() }
   tidy_up()
-  if outcome.sounds and not saved.is_muted and @attempt.turns.last() is some(turn) {
-    sound.play(turn)
-  }
+  if outcome.sounds and @attempt.turns.last() is some(turn) { sound.play(turn) }
+}
+
+// The main button does nothing while this runs, so a double click counts as one press, and a result
+// isn't skipped. A move that doesn't start it cuts it short, since the press after that is meant.
+action rest_main_button() {
+  restart if running
+
+  await sleep(time_to_rest)
 }
 
 // After a move or an arrival, the notice of a bad link goes, and a line that was waiting on a hint
 // rolls on if the hint has gone.
 fn tidy_up() {
-  @is_link_invalid = false
+  address.dismiss_notice()
   if @shown_hint is none and @motion == :waiting_on_hint { @motion = :rolling }
 }
 
@@ -200,3 +135,20 @@ pub fn bring_to_spotlight(index: Int) {
   @play.bring_to_spotlight(index)
   finish_move(:nothing_to_keep)
 }
+
+// This is the clock's doing, and no move of the player's, so nothing follows it.
+pub fn let_card_pass() { @play.wind(1) }
+
+pub fn go_to(chosen: RavineId) {
+  leaflets.close()
+  address.dismiss_notice()
+  if chosen != @id { address.go_to(chosen) } else if @is_across { play_again() }
+}
+
+pub fn go_on() {
+  if rest_main_button.running { return }
+  go_to(road.next_after(@id, saved.so_far))
+  rest_main_button()
+}
+
+pub fn take_high_road() { go_to(:high(road.high_road_entrance(saved.on_high_road))) }

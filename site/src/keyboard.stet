@@ -1,6 +1,7 @@
 // The keys. One list feeds both the handler and the help.
 import widgets/shortcuts { Command, Listener }
 import ./game
+import ./leaflets
 
 pub type Move = say | previous | next | stop | take_back | start_over | ask_cricket
 
@@ -18,7 +19,7 @@ var listener = Listener()
 
 // A click leaves the focus on the theater, so that the space bar doesn't press that button again.
 pub fn keep_focus(event: PointerEvent) {
-  if game.leaflet is not none { return }
+  if leaflets.shown is not none { return }
   event.prevent_default()
   Window.focus("theater")
 }

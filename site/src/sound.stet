@@ -2,6 +2,7 @@
 // runs down it.
 import browser
 import ./attempt { Turn }
+import ./saved
 
 const lowest_pitch = 196.0
 const major_scale = [0, 2, 4, 5, 7, 9, 11]
@@ -16,6 +17,7 @@ pub port Speaker {
 }
 
 pub fn play(turn: Turn) {
+  if saved.is_muted { return }
   after = turn.after()
   (from, to) = (turn.before.scene.nose, after.scene.nose)
   for step in 0..=(to - from).abs() {
@@ -23,6 +25,13 @@ pub fn play(turn: Turn) {
   }
 
   if after.is_spanned() { celebrate() }
+}
+
+// A tune is set going all at once, so it would play on after the sound was turned off.
+task keep_quiet {
+  run while saved.is_muted
+
+  Speaker.hush()
 }
 
 // The bell rings, and then a tune sees him over the bridge.

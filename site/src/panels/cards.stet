@@ -2,6 +2,7 @@
 import icons { Icon }
 import ../game
 import ../line
+import ../line_clock
 import ../puzzle { Card }
 import ../wording
 
@@ -11,9 +12,9 @@ pub view Cards() {
     // the line from spinning when a card leaves it.
     <div
       class="line"
-      class.setting-off={game.is_setting_off}
+      class.setting-off={line_clock.is_setting_off}
       key={game.cards.size}
-      style.transition-duration="{game.time_to_glide.ms()}ms"
+      style.transition-duration="{line_clock.time_to_glide.ms()}ms"
       style.--wound={game.steps}
       style.--size={game.cards.size}
       style.--passed={line.passed(game.cards.size)}
@@ -52,8 +53,8 @@ view HangingCard(card: Card, index: Int) {
       if card.voice == :sung { <Icon name={icons.music}/> }
       " {card.mark} ft"
     </span>
-    if @is_current and game.is_rolling {
-      <span class="fuse" style.animation-duration="{game.time_in_spotlight.ms()}ms"></span>
+    if @is_current and line_clock.is_rolling {
+      <span class="fuse" style.animation-duration="{line_clock.time_in_spotlight.ms()}ms"></span>
     }
   </button>
 }

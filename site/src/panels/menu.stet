@@ -2,15 +2,16 @@
 import icons { Icon }
 import widgets/dialog
 import ../game
+import ../leaflets
 import ../saved
 import ./help { Help }
 import ./playbill { Playbill }
 
 pub view Menu() {
-  <button class="ghost" aria-label="Ravines" on.click={game.open(:playbill)}>
+  <button class="ghost" aria-label="Ravines" on.click={leaflets.open(:playbill)}>
     <Icon name={icons.map}/><span class="wide-only">"Ravines"</span>
   </button>
-  <button class="ghost" aria-label="How to play" on.click={game.open(:help)}>
+  <button class="ghost" aria-label="How to play" on.click={leaflets.open(:help)}>
     <Icon name={icons.circle_help}/><span class="wide-only">"How to play"</span>
   </button>
   <button
@@ -20,17 +21,17 @@ pub view Menu() {
   >
     <Icon name={if saved.is_muted { icons.volume_x } else { icons.volume_2 }}/>
   </button>
-  if game.leaflet == :help { <Leaflet title="How to Play"><Help/></Leaflet> }
-  if game.leaflet == :playbill {
+  if leaflets.shown == :help { <Leaflet title="How to Play"><Help/></Leaflet> }
+  if leaflets.shown == :playbill {
     <Leaflet title="The Ravines"><Playbill on.pick={game.go_to(value)}/></Leaflet>
   }
 }
 
 view Leaflet(title: Str, children: view()) {
-  <dialog.Dialog class="leaflet" aria-label={title} on.close={game.close_leaflet()}>
+  <dialog.Dialog class="leaflet" aria-label={title} on.close={leaflets.close()}>
     <div class="masthead">
       <h2>{title}</h2>
-      <button class="ghost icon" aria-label="Close" on.click={game.close_leaflet()}>
+      <button class="ghost icon" aria-label="Close" on.click={leaflets.close()}>
         <Icon name={icons.x}/>
       </button>
     </div>
