@@ -70,7 +70,7 @@ view Page() {
       <div class="wings">
         <Placard id={game.id} level={game.level} now={game.attempt.now}/>
         <Cricket/>
-        <Script turns={game.attempt.turns} is_roomy={game.id is :high(_)}/>
+        <Script turns={game.attempt.turns} cards={game.level.ravine.puzzle.cards}/>
       </div>
       <div class="pit">
         if game.award is some(award) { <CurtainCall award={award}/> } else { <Cards/> }

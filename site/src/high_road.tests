@@ -15,8 +15,6 @@ fn topic(clause: Clause) -> Topic {
   }
 }
 
-fn is_joined(card: Card) -> Bool { card.statement is not :simple(_) }
-
 fn counts_sheep(clause: Clause) -> Bool {
   topic(clause) == :scenery and wording.words(:simple(clause)).contains("sheep")
 }
@@ -26,7 +24,8 @@ test "from H4 on, each ravine has the cards that were asked for" {
   cards = puzzle.cards
   expect 5 <= cards.size <= 7 and puzzle.span <= 20 and puzzle.scene.nose == 1
   expect Set.of(cards.map(card => wording.words(card.statement))).size == cards.size
-  expect cards.count(is_joined) >= 2 and cards.any(card => card.voice == :sung)
+  expect cards.count(card => card.statement.is_joined()) >= 2
+    and cards.any(card => card.voice == :sung)
   expect cards.any(card => card.statement.clauses().all(counts_sheep))
   for card in cards {
     if card.statement.clauses() is [first, second] { expect topic(first) != topic(second) }
@@ -39,7 +38,7 @@ test "from H4 on, the shortest way uses a joined card and a sung one" {
   var left = copy puzzle.cards, said = List<Card>()
   for index in route { said.push(left.remove(index)) }
 
-  expect said.any(is_joined) and said.any(card => card.voice == :sung)
+  expect said.any(card => card.statement.is_joined()) and said.any(card => card.voice == :sung)
 }
 
 test "no two ravines have the same statements, name or advice" {

@@ -60,6 +60,8 @@ pub fn Scene.count(self, kind: Kind) -> Count {
   }
 }
 
+pub fn Statement.is_joined(self) -> Bool { self is not :simple(_) }
+
 pub fn Statement.clauses(self) -> List<Clause> {
   match self {
     :simple(clause) => [clause]

@@ -62,3 +62,9 @@ test "a joined remark mentions whatever either half does" {
   expect Kind.all.filter(kind => Clause.just_mentioned(kind).is_true_in(scene)) == [:crow, :tree]
   expect Clause.just_mentioned_nose.is_true_in(scene)
 }
+
+test "a statement is joined just when it has two halves" {
+  expect not Statement.simple(:nose_odd).is_joined()
+  expect Statement.both(:nose_odd, :just_lied).is_joined()
+  expect Statement.either(:nose_odd, :just_lied).is_joined()
+}

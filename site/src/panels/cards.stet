@@ -39,7 +39,7 @@ view HangingCard(card: Card, index: Int) {
 
   <button
     class="plain offer"
-    class.joined={card.statement is not :simple(_)}
+    class.joined={card.statement.is_joined()}
     class.shout={card.voice == :shouted}
     class.song={card.voice == :sung}
     style.--index={index}
@@ -62,7 +62,7 @@ view HangingCard(card: Card, index: Int) {
 view Room(card: Card) {
   <span
     class="room"
-    class.joined={card.statement is not :simple(_)}
+    class.joined={card.statement.is_joined()}
     class.with-icon={card.voice != :spoken}
     data-words={wording.sentence(card)}
     data-mark="{card.mark} ft"

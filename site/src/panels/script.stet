@@ -2,6 +2,7 @@
 import icons { Icon }
 import ../attempt { Turn }
 import ../game
+import ../puzzle { Card }
 import ../wording
 
 pub view SpeechBubble(turns: [Turn]) {
@@ -21,10 +22,13 @@ pub view SpeechBubble(turns: [Turn]) {
   </div>
 }
 
-pub view Script(turns: [Turn], is_roomy: Bool) {
+// `cards` are all of the ravine's, whether or not they've been said.
+pub view Script(turns: [Turn], cards: [Card]) {
+  live has_joined_cards = cards.any(card => card.statement.is_joined())
+
   <section
     class="script"
-    class.roomy={is_roomy}
+    class.roomy={@has_joined_cards}
     aria-label="What he has said"
     tabindex="0"
     follow={turns.size}
@@ -34,7 +38,7 @@ pub view Script(turns: [Turn], is_roomy: Bool) {
       // No ravine has a statement twice. With this key, the × that moves up under the pointer is
       // another button, and so Stet drops the second half of a double click.
       for place, turn in turns key turn.card().statement {
-        <li class.joined={turn.card().statement is not :simple(_)}>
+        <li class.joined={turn.card().statement.is_joined()}>
           <q>{wording.sentence(turn.card())}</q>
           <Verdict turn={turn}/>
           <small class="evidence">

@@ -35,3 +35,8 @@ test "starting over puts every card back" {
   expect nose(tab) == "1 ft" and in_spotlight(tab) == lie_for_3
   expect tab.count(css(".offer")) == 3 and tab.is_visible("He hasn’t said a word.")
 }
+
+test "the transcript has more room just where there are joined cards" {
+  expect ["20", "21", "H1", "H3"].map(label => open_tab("/?ravine={label}").count(css(".roomy")))
+    == [0, 0, 1, 1]
+}
