@@ -5,6 +5,7 @@ import ../line
 import ../line_clock
 import ../puzzle { Card }
 import ../wording
+import ./controls { Controls }
 
 pub view Cards() {
   <section class="cards" aria-label="Statements">
@@ -67,43 +68,4 @@ view Room(card: Card) {
     data-words={wording.sentence(card)}
     data-mark="{card.mark} ft"
   ></span>
-}
-
-view Controls() {
-  <div class="controls">
-    <div class="winding">
-      <button class="icon" aria-label="Previous card" on.click={game.wind(-1)}>
-        <Icon name={icons.chevron_left}/>
-      </button>
-      <button class="stop" on.click={game.stop_or_roll()}>
-        if game.is_stopped {
-          <Icon name={icons.play}/> "Roll"
-        } else {
-          <Icon name={icons.pause}/> "Stop"
-        }
-      </button>
-      <button class="icon" aria-label="Next card" on.click={game.wind(1)}>
-        <Icon name={icons.chevron_right}/>
-      </button>
-    </div>
-    <button class="brass say" disabled={game.current is none} on.click={game.speak()}>
-      "Say it"
-    </button>
-    <div class="undoing">
-      <button
-        class="take-back"
-        disabled={game.attempt.turns.is_empty()}
-        on.click={game.take_back()}
-      >
-        <Icon name={icons.undo_2}/>"Take back"
-      </button>
-      <button
-        aria-label="Start over"
-        disabled={game.attempt.turns.is_empty()}
-        on.click={game.start_over()}
-      >
-        <Icon name={icons.rotate_ccw}/><span class="wide-only">"Start over"</span>
-      </button>
-    </div>
-  </div>
 }
