@@ -41,9 +41,6 @@ button.brass {
 button.brass:hover:enabled { filter: brightness(1.08); }
 button.brass:active:enabled { translate: 0 3px; box-shadow: 0 1px 0 #8a5d17; }
 
-/* How far the line of cards has been wound. It needs a type before it can have a transition. */
-@property --steps { syntax: "<number>"; inherits: true; initial-value: 0; }
-
 @media (prefers-reduced-motion: reduce) {
   *, ::before, ::after {
     animation-duration: 0s !important;

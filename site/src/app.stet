@@ -62,7 +62,7 @@ view Page() {
       }
       <Menu/>
     </header>
-    <main key={game.id.label()} style.--rows={game.level.ravine.puzzle.cards.size}>
+    <main key={game.id.label()}>
       <div class="proscenium">
         <Stage attempt={game.attempt} sky={game.level.sky} is_home={game.is_home}/>
         <SpeechBubble turns={game.attempt.turns}/>

@@ -4,7 +4,8 @@
 .stop { min-width: 5.2em; }
 
 /* On a small screen, Say it shares a row with Stop and Take back, so that all are in reach. To make
-   room, their words go under their icons. On the narrowest phones, Take back drops to a second row. */
+   room, their words go under their icons. On the narrowest phones, Take back drops to a second
+   row. */
 @media (max-width: 899px), (max-height: 500px) {
   .controls { display: flex; flex-wrap: wrap; justify-content: end; column-gap: 6px; }
   .controls .say { flex: 1; min-width: fit-content; padding-inline: 8px; }
