@@ -4,7 +4,7 @@ import ./ravine_id { RavineId }
 import ./saved
 
 // An address that names no ravine opens the first uncrossed one, and is then given its number.
-pub live ravine: RavineId = named_ravine() else :numbered(saved.so_far.first_uncrossed())
+pub live ravine: RavineId = named_ravine() else :numbered(saved.numbered_stars.first_uncrossed())
 pub var is_link_invalid = false
 
 pub fn named_ravine() -> RavineId? { RavineId.parse(try router.query("ravine")) }

@@ -3,6 +3,7 @@ import ./address
 import ./game
 import ./keyboard
 import ./line_clock
+import ./open_road
 import ./panels/cards { Cards }
 import ./panels/cricket { Cricket }
 import ./panels/curtain_call { CurtainCall }
@@ -11,7 +12,6 @@ import ./panels/placard { Placard }
 import ./panels/script { Script, SpeechBubble }
 import ./play { Play }
 import ./progress { Progress }
-import ./road
 import ./saved
 import ./sound { Speaker, WebAudio }
 import ./stage/stage { Stage }
@@ -38,8 +38,8 @@ claim never uses game.let_card_pass except [line_clock.roll_line]
 // Once the page has loaded, only a new address or a return to the page opens a ravine.
 claim never uses Play.new except [game.play, game.follow_address, game.follow_revival]
 
-// Finding a road ravine's puzzle takes a search, so no list of ravines may do it.
-claim never uses road.level_at except [Play.new]
+// Finding an open road ravine's puzzle takes a search, so no list of ravines may do it.
+claim never uses open_road.invented_level except [Play.new]
 
 // The page changes its address only in these two, which both give it the label of a ravine.
 claim never uses Nav except [address.go_to, address.complete]

@@ -147,8 +147,8 @@ pub fn go_to(chosen: RavineId) {
 
 pub fn go_on() {
   if rest_main_button.running { return }
-  go_to(road.next_after(@id, saved.so_far))
+  go_to(road.next_after(@id, saved.numbered_stars))
   rest_main_button()
 }
 
-pub fn take_high_road() { go_to(:high(road.high_road_entrance(saved.on_high_road))) }
+pub fn take_high_road() { go_to(:high(road.high_road_entrance(saved.high_road_stars))) }

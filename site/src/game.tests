@@ -89,7 +89,7 @@ test "the whole story can be played through" {
 
 test "a link to a ravine on the open road can be played" {
   tab = open_tab("/?ravine=1883")
-  cross(tab, road.level_at(1883).ravine.puzzle)
+  cross(tab, road.level_of(:numbered(1883)).ravine.puzzle)
   tab.click("Next ravine")
   expect tab.address() == "/?ravine=1884"
 }
@@ -140,7 +140,7 @@ test "a link far along the road opens the published ravine, and its stars stay w
   expect ravine_name(tab) == "9007199254740993. Swindler’s Rift"
   expect measures(tab) == "Gap 16 ft, Nose 1 ft, Short by 15 ft"
   expect tab.texts(css(".offer .mark")) == ["8 ft", "3 ft", "1 ft", "7 ft", "3 ft", "2 ft"]
-  cross(tab, road.level_at(far_along).ravine.puzzle)
+  cross(tab, road.level_of(:numbered(far_along)).ravine.puzzle)
   tab.visit("/")
   for sentence in [lie_for_3, lie_for_2] { say(tab, sentence) }
   kept = json.decode<Progress>(tab.stored(:local, "progress") else "")
@@ -187,7 +187,7 @@ test "a press that follows any other move counts, however soon after a crossing"
 test "the road goes on from the last ravine that has a number" {
   last = Int.max_value() - 1
   tab = open_tab("/?ravine={last}")
-  cross(tab, road.level_at(last).ravine.puzzle)
+  cross(tab, road.level_of(:numbered(last)).ravine.puzzle)
   tab.click("Next ravine")
   expect (tab.address(), ravine_name(tab)) == ("/?ravine=21", "21. Showman’s Gorge")
 }

@@ -462,7 +462,7 @@ const tightropes: List<Tightrope> = [
   ),
 ]
 
-pub fn level_at(number: HighNumber) -> Level {
+pub fn checked_level(number: HighNumber) -> Level {
   claim has_one_shortest_way(result.ravine) and not is_crossable_by_lies(result.ravine.puzzle)
   claim result.ravine.puzzle.scene.previous is none and result.ravine.puzzle.span <= 20
 

@@ -20,7 +20,7 @@ fn counts_sheep(clause: Clause) -> Bool {
 }
 
 test "from H4 on, each ravine has the cards that were asked for" {
-  puzzle = level_at(each(4..31)).ravine.puzzle
+  puzzle = checked_level(each(4..31)).ravine.puzzle
   cards = puzzle.cards
   expect 5 <= cards.size <= 7 and puzzle.span <= 20 and puzzle.scene.nose == 1
   expect Set.of(cards.map(card => wording.words(card.statement))).size == cards.size
@@ -33,7 +33,7 @@ test "from H4 on, each ravine has the cards that were asked for" {
 }
 
 test "from H4 on, the shortest way uses a joined card and a sung one" {
-  puzzle = level_at(each(4..31)).ravine.puzzle
+  puzzle = checked_level(each(4..31)).ravine.puzzle
   route = shortest_route(puzzle) else panic("there's no way across")
   var left = copy puzzle.cards, said = List<Card>()
   for index in route { said.push(left.remove(index)) }
@@ -42,7 +42,7 @@ test "from H4 on, the shortest way uses a joined card and a sung one" {
 }
 
 test "no two ravines have the same statements, name or advice" {
-  levels = List.filled_by(30, i => level_at(i + 1)) + story.levels
+  levels = List.filled_by(30, i => checked_level(i + 1)) + story.levels
   decks =
     levels.map(it => it.ravine.puzzle.cards.map(card => wording.words(card.statement)).sorted())
   expect Set.of(decks).size == 50

@@ -12,7 +12,7 @@ fn obey(edit attempt: Attempt) {
 }
 
 test "from the start, the cricket leads across in the fewest statements" {
-  for level in story.levels + List.filled_by(30, i => high_road.level_at(i + 1)) {
+  for level in story.levels + List.filled_by(30, i => high_road.checked_level(i + 1)) {
     var attempt = Attempt(level.ravine)
     obey(edit attempt)
     expect attempt.turns.size == level.ravine.fewest

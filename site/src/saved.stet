@@ -5,26 +5,27 @@ import ./play { Bookmark, Play }
 import ./progress { Progress, Stars }
 import ./ravine_id { RavineId }
 
-live progress_slot = storage.slot("progress", Progress {})
+// The story and the open road share these stars, as they share one run of numbers.
+live numbered_slot = storage.slot("progress", Progress {})
 
 // This has its own key, since a tab from before the High Road would drop a new field as it saved.
 live high_road_slot = storage.slot("high-road", Progress {})
 live muted_slot = storage.slot("muted", false)
 
-pub live so_far = @progress_slot.value
-pub live on_high_road = @high_road_slot.value
+pub live numbered_stars = @numbered_slot.value
+pub live high_road_stars = @high_road_slot.value
 pub live is_muted = @muted_slot.value
 
 pub fn stars_at(id: RavineId) -> Stars {
   match id {
-    :numbered(number) => @so_far.stars(number)
-    :high(number) => @on_high_road.stars(number)
+    :numbered(number) => @numbered_stars.stars(number)
+    :high(number) => @high_road_stars.stars(number)
   }
 }
 
 pub fn record(play: Play) {
   match play.id {
-    :numbered(_) => @progress_slot.change(it => play.add_stars_to(edit it))
+    :numbered(_) => @numbered_slot.change(it => play.add_stars_to(edit it))
     :high(_) => @high_road_slot.change(it => play.add_stars_to(edit it))
   }
 }

@@ -104,7 +104,7 @@ test "on any phone, nothing runs off the side, before the crossing or after it" 
   set_time_limit(120s)
   tab = open_still(20)
   expect_no_spill(tab)
-  cross(tab, road.level_at(20).ravine.puzzle)
+  cross(tab, road.level_of(:numbered(20)).ravine.puzzle)
   expect_no_spill(tab)
 }
 

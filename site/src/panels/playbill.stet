@@ -3,16 +3,17 @@ import icons { Icon }
 import ../game
 import ../high_road
 import ../level { Act }
+import ../open_road
 import ../ravine_id { RavineId, high_road_length }
-import ../road
 import ../saved
 import ../story
 
 pub view Playbill(on.pick: RavineId) {
-  live story_stars = List.filled_by(story.levels.size, i => Int(saved.so_far.stars(i + 1))).sum()
+  live story_stars =
+    List.filled_by(story.levels.size, i => Int(saved.numbered_stars.stars(i + 1))).sum()
   live high_stars =
-    List.filled_by(high_road_length, i => Int(saved.on_high_road.stars(i + 1))).sum()
-  live encores = saved.so_far.listed(story.levels.size + 1)
+    List.filled_by(high_road_length, i => Int(saved.high_road_stars.stars(i + 1))).sum()
+  live encores = saved.numbered_stars.listed(open_road.first_number)
 
   <p class="total">"{@story_stars} of the story’s {3 * story.levels.size} stars"</p>
   for act in Act.all {
@@ -29,13 +30,21 @@ pub view Playbill(on.pick: RavineId) {
   <section>
     <h3>{high_road.title}</h3>
     for number in 1..=high_road_length {
-      <Ticket id={:high(number)} name={high_road.level_at(number).name} on.pick={on.pick(value)}/>
+      <Ticket
+        id={:high(number)}
+        name={high_road.checked_level(number).name}
+        on.pick={on.pick(value)}
+      />
     }
   </section>
   <section>
     <h3>"Encore"</h3>
     for number in @encores {
-      name = if saved.so_far.stars(number) > 0 { road.name_at(number) } else { "The Open Road" }
+      name = if saved.numbered_stars.stars(number) > 0 {
+        open_road.name_at(number)
+      } else {
+        "The Open Road"
+      }
       <Ticket id={:numbered(number)} name={name} on.pick={on.pick(value)}/>
     }
   </section>

@@ -1,5 +1,6 @@
 import test_tabs { BrowserTab, css, open_blank_tab, open_tab, role, wait }
 import ../playing { cross, in_spotlight, lie_for_3, nose, ravine_name, say }
+import ../road
 
 with test_tabs
 
@@ -50,7 +51,7 @@ test "the road's crossed ravines are listed in order, and the total leaves them 
   tab = open_blank_tab()
   for number in [1883, 21] {
     tab.visit("/?ravine={number}")
-    cross(tab, road.level_at(number).ravine.puzzle)
+    cross(tab, road.level_of(:numbered(number)).ravine.puzzle)
   }
 
   tab.click("Ravines")
@@ -105,14 +106,14 @@ test "the High Road is listed between the story and the encores, and any of it c
 test "the story and the High Road each count their own stars, whichever tab won them" {
   set_time_limit(120s)
   (one, other, third) = (open_tab("/?ravine=H1"), open_tab("/?ravine=H30"), open_tab("/?ravine=2"))
-  cross(one, high_road.level_at(1).ravine.puzzle)
+  cross(one, high_road.checked_level(1).ravine.puzzle)
   one.click("Ravines")
   expect one.texts(css(".total")) == ["0 of the story’s 60 stars", "3 of the High Road’s 90 stars"]
   expect one.is_visible("1. Fibber’s Ditch, 0 of 3 stars")
   expect one.is_visible("H1. Ampersand Pass, 3 of 3 stars")
 
   other.click("Ask the cricket")
-  cross(other, high_road.level_at(30).ravine.puzzle)
+  cross(other, high_road.checked_level(30).ravine.puzzle)
   cross(third, story.levels[1].ravine.puzzle)
   expect one.texts(css(".total")) == ["3 of the story’s 60 stars", "5 of the High Road’s 90 stars"]
   expect one.is_visible("H2. Ditherer’s Fork, 0 of 3 stars")
