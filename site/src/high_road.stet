@@ -1,16 +1,16 @@
 // The High Road's ravines. Like the story's, they're solved while the page is built, so one that
 // was too easy would stop the build.
-import ./level { Level, Sky }
-import ./puzzle { Card, Mark, Puzzle }
+import ./level { Level, Sky, shouted, spoken, sung }
+import ./puzzle { Card, Puzzle }
 import ./ravine { Ravine }
 import ./ravine_id { HighNumber }
-import ./statement { Feet, Scene, Statement }
+import ./statement { Feet, Scene }
 import ./tightrope { Tightrope, has_one_shortest_way, is_crossable_by_lies }
 
 pub const title = "The High Road"
 
 const tightropes: List<Tightrope> = [
-  level(
+  high_level(
     :morning,
     "Ampersand Pass",
     "A card with “and” is true only if both its halves are. One false half makes a lie of the lot.",
@@ -23,7 +23,7 @@ const tightropes: List<Tightrope> = [
       spoken(:simple(:just_told_truth), 2),
     ],
   ),
-  level(
+  high_level(
     :morning,
     "Ditherer’s Fork",
     "A card with “or” is true if either half is, or both. It mentions whatever either half does.",
@@ -36,7 +36,7 @@ const tightropes: List<Tightrope> = [
       spoken(:simple(:exactly(2, :crow)), 2),
     ],
   ),
-  level(
+  high_level(
     :morning,
     "Yodeler’s Ledge",
     "A green card is sung. Once it has been judged, one more sheep comes to listen, up to five.",
@@ -49,7 +49,7 @@ const tightropes: List<Tightrope> = [
       spoken(:simple(:exactly(4, :sheep)), 7),
     ],
   ),
-  level(
+  high_level(
     :morning,
     "Lullaby Leap",
     "One sheep is an odd number. Two aren’t, and all it takes is a song.",
@@ -63,7 +63,7 @@ const tightropes: List<Tightrope> = [
       spoken(:both(:nose_shorter_than(9), :just_lied), 6),
     ],
   ),
-  level(
+  high_level(
     :morning,
     "Half-Truth Heights",
     "No ravine up here can be crossed by lies alone. I find that very cheering.",
@@ -77,7 +77,7 @@ const tightropes: List<Tightrope> = [
       spoken(:simple(:more(:sheep, :tree)), 6),
     ],
   ),
-  level(
+  high_level(
     :morning,
     "Duet Drop",
     "Two songs bring two sheep, so count the flock again after each.",
@@ -91,7 +91,7 @@ const tightropes: List<Tightrope> = [
       sung(:simple(:nose_even), 6),
     ],
   ),
-  level(
+  high_level(
     :noon,
     "Bleat and Caw",
     "A shout costs you a crow, and a song wins you a sheep. Both are judged first.",
@@ -105,7 +105,7 @@ const tightropes: List<Tightrope> = [
       spoken(:either(:just_mentioned(:sheep), :exactly(1, :crow)), 8),
     ],
   ),
-  level(
+  high_level(
     :noon,
     "Snub Nose Bluff",
     "A truth can’t take more nose than you have. That makes an early one cheap.",
@@ -120,7 +120,7 @@ const tightropes: List<Tightrope> = [
       spoken(:simple(:more(:sheep, :tree)), 1),
     ],
   ),
-  level(
+  high_level(
     :noon,
     "Switchback Scar",
     "Up here there’s only ever one shortest way. This one goes past the bell and back.",
@@ -135,7 +135,7 @@ const tightropes: List<Tightrope> = [
       spoken(:either(:just_mentioned(:sheep), :nose_longer_than(11)), 5),
     ],
   ),
-  level(
+  high_level(
     :noon,
     "Chorister’s Cleft",
     "An “or” is a lie only when both its halves are false. That takes some arranging.",
@@ -150,7 +150,7 @@ const tightropes: List<Tightrope> = [
       sung(:simple(:same_number(:cloud, :tree)), 8),
     ],
   ),
-  level(
+  high_level(
     :noon,
     "Waste-Not Gap",
     "Five cards, and you’ll need every one. Only the order is in doubt.",
@@ -164,7 +164,7 @@ const tightropes: List<Tightrope> = [
       spoken(:both(:just_mentioned_nose, :nose_shorter_than(4)), 9),
     ],
   ),
-  level(
+  high_level(
     :noon,
     "Lone Sheep Scarp",
     "That sheep is all alone, and saying so is no lie until you’ve sung.",
@@ -179,7 +179,7 @@ const tightropes: List<Tightrope> = [
       spoken(:simple(:exactly(1, :sheep)), 9),
     ],
   ),
-  level(
+  high_level(
     :afternoon,
     "Tiptoe Traverse",
     "Small steps will do here. The biggest card is only there to tempt you.",
@@ -194,7 +194,7 @@ const tightropes: List<Tightrope> = [
       spoken(:either(:nose_odd, :just_told_truth), 3),
     ],
   ),
-  level(
+  high_level(
     :afternoon,
     "Madrigal Gorge",
     "One sheep, then two, then three. What’s true of the flock won’t stay true for long.",
@@ -209,7 +209,7 @@ const tightropes: List<Tightrope> = [
       spoken(:simple(:just_mentioned(:sheep)), 4),
     ],
   ),
-  level(
+  high_level(
     :afternoon,
     "Hedger’s Hollow",
     "Both halves of a card are judged at once, before it has changed a thing.",
@@ -224,7 +224,7 @@ const tightropes: List<Tightrope> = [
       spoken(:simple(:more(:cloud, :tree)), 7),
     ],
   ),
-  level(
+  high_level(
     :afternoon,
     "Heckler’s Horn",
     "To say that you just mentioned the sheep is to mention them. To sing is not.",
@@ -239,7 +239,7 @@ const tightropes: List<Tightrope> = [
       sung(:simple(:nose_even), 4),
     ],
   ),
-  level(
+  high_level(
     :afternoon,
     "Cantata Canyon",
     "“I just told a lie” goes by the whole of your last remark, and never by half of it.",
@@ -254,7 +254,7 @@ const tightropes: List<Tightrope> = [
       spoken(:both(:just_lied, :nose_odd), 6),
     ],
   ),
-  level(
+  high_level(
     :afternoon,
     "Seven Stones Col",
     "Seven cards, of which five will do. Finish with something honest, for my sake.",
@@ -270,7 +270,7 @@ const tightropes: List<Tightrope> = [
       sung(:both(:just_mentioned(:sheep), :odd_number(:sheep)), 3),
     ],
   ),
-  level(
+  high_level(
     :sunset,
     "Bookend Buttress",
     "Begin with a truth and end with one, and I shall try not to hear the rest.",
@@ -286,7 +286,7 @@ const tightropes: List<Tightrope> = [
       spoken(:either(:just_lied, :nose_odd), 8),
     ],
   ),
-  level(
+  high_level(
     :sunset,
     "Empty Fold Fell",
     "Not a sheep in sight. If you want an audience, you’ll have to sing for it.",
@@ -302,7 +302,7 @@ const tightropes: List<Tightrope> = [
       spoken(:simple(:more(:crow, :sheep)), 1),
     ],
   ),
-  level(
+  high_level(
     :sunset,
     "The Goat’s Staircase",
     "Six cards, and all of them needed. What goes up must come down.",
@@ -317,7 +317,7 @@ const tightropes: List<Tightrope> = [
       spoken(:simple(:more(:tree, :sheep)), 2),
     ],
   ),
-  level(
+  high_level(
     :sunset,
     "Weathercock Crag",
     "Odd or even? The crows, the sheep and your nose can all turn with a word.",
@@ -332,7 +332,7 @@ const tightropes: List<Tightrope> = [
       shouted(:simple(:nose_odd), 3),
     ],
   ),
-  level(
+  high_level(
     :sunset,
     "Thin Air Notch",
     "You may have to lose your whole nose before you can grow a good one.",
@@ -348,7 +348,7 @@ const tightropes: List<Tightrope> = [
       sung(:simple(:more(:tree, :sheep)), 7),
     ],
   ),
-  level(
+  high_level(
     :sunset,
     "Full House Pass",
     "There’s room for just one more sheep, so choose your moment to sing.",
@@ -364,7 +364,7 @@ const tightropes: List<Tightrope> = [
       spoken(:simple(:more(:sheep, :crow)), 1),
     ],
   ),
-  level(
+  high_level(
     :moonlight,
     "Glee Club Gully",
     "Three songs, and room for only two more sheep. The last is sung for its own sake.",
@@ -380,7 +380,7 @@ const tightropes: List<Tightrope> = [
       sung(:simple(:nose_even), 2),
     ],
   ),
-  level(
+  high_level(
     :moonlight,
     "Rumpus Ridge",
     "Crows out, sheep in. By the end you’ll hardly know the place.",
@@ -396,7 +396,7 @@ const tightropes: List<Tightrope> = [
       sung(:simple(:more(:cloud, :sheep)), 9),
     ],
   ),
-  level(
+  high_level(
     :moonlight,
     "Avalanche Alley",
     "The flock is gaining on the crows. Mind which is ahead when you speak.",
@@ -412,7 +412,7 @@ const tightropes: List<Tightrope> = [
       spoken(:simple(:same_number(:sheep, :crow)), 2),
     ],
   ),
-  level(
+  high_level(
     :moonlight,
     "Quibbler’s Cornice",
     "One false half makes a lie of an “and”, however true the other may be.",
@@ -428,7 +428,7 @@ const tightropes: List<Tightrope> = [
       spoken(:both(:exactly(1, :crow), :nose_odd), 2),
     ],
   ),
-  level(
+  high_level(
     :moonlight,
     "Lawyer’s Leap",
     "Four joined cards! You have a future in the law, I’m sorry to say.",
@@ -444,7 +444,7 @@ const tightropes: List<Tightrope> = [
       spoken(:either(:just_mentioned_nose, :exactly(1, :sheep)), 6),
     ],
   ),
-  level(
+  high_level(
     :moonlight,
     "The Tallest Tale",
     "This is the top. Six remarks, in just one order, and then it’s downhill all the way.",
@@ -469,7 +469,7 @@ pub fn checked_level(number: HighNumber) -> Level {
   tightropes[number - 1].level()
 }
 
-fn level(
+fn high_level(
   sky: Sky,
   name: Str,
   advice: Str,
@@ -481,9 +481,3 @@ fn level(
   Tightrope.from(Level { heading: title, sky, name, advice, ravine })
     else panic("{name} is too easy")
 }
-
-fn spoken(statement: Statement, mark: Mark) -> Card { Card { statement, mark } }
-
-fn shouted(statement: Statement, mark: Mark) -> Card { Card { statement, mark, voice: :shouted } }
-
-fn sung(statement: Statement, mark: Mark) -> Card { Card { statement, mark, voice: :sung } }

@@ -1,5 +1,7 @@
 // A ravine, together with its place in the story.
+import ./puzzle { Card, Mark }
 import ./ravine { Ravine }
+import ./statement { Statement }
 
 // The time of day that a ravine is painted in.
 pub type Sky = morning | noon | afternoon | sunset | moonlight
@@ -14,3 +16,10 @@ pub table Act | title: Str                      | sky: Sky {
 
 // `advice` is what the cricket has to say on arrival.
 pub data Level { heading: Text, sky: Sky, name: Text, advice: Text, ravine: Ravine }
+
+// The story and the High Road write out their cards with these three.
+pub fn spoken(statement: Statement, mark: Mark) -> Card { Card { statement, mark } }
+
+pub fn shouted(statement: Statement, mark: Mark) -> Card { Card { statement, mark, voice: :shouted } }
+
+pub fn sung(statement: Statement, mark: Mark) -> Card { Card { statement, mark, voice: :sung } }
