@@ -7,8 +7,6 @@ import ./ravine_id { HighNumber }
 import ./statement { Feet, Scene }
 import ./tightrope { Tightrope, has_one_shortest_way, is_crossable_by_lies }
 
-pub const title = "The High Road"
-
 const tightropes: List<Tightrope> = [
   high_level(
     :morning,
@@ -478,6 +476,6 @@ fn high_level(
   cards: List<Card>,
 ) -> Tightrope {
   ravine = Ravine.from(Puzzle { span, scene, cards }) else panic("{name} can't be spanned")
-  Tightrope.from(Level { heading: title, sky, name, advice, ravine })
+  Tightrope.from(Level { billing: :high_road, sky, name, advice, ravine })
     else panic("{name} is too easy")
 }

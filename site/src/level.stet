@@ -14,8 +14,19 @@ pub table Act | title: Str                      | sky: Sky {
   five        | "Act V: The Long Way Home"      | :moonlight
 }
 
+// Which act of the story, or which other road, a ravine belongs to.
+pub type Billing = act(Act) | high_road | open_road
+
+pub fn Billing.heading(self) -> Text {
+  match self {
+    :act(act) => act.title
+    :high_road => "The High Road"
+    :open_road => "Encore: The Open Road"
+  }
+}
+
 // `advice` is what the cricket has to say on arrival.
-pub data Level { heading: Text, sky: Sky, name: Text, advice: Text, ravine: Ravine }
+pub data Level { billing: Billing, sky: Sky, name: Text, advice: Text, ravine: Ravine }
 
 // The story and the High Road write out their cards with these three.
 pub fn spoken(statement: Statement, mark: Mark) -> Card { Card { statement, mark } }

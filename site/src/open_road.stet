@@ -21,7 +21,7 @@ pub fn invented_level(number: Int) -> Level {
   claim result.ravine.puzzle.span <= 20
 
   Level {
-    heading: "Encore: The Open Road",
+    billing: :open_road,
     sky: Sky.all[(number - 1) % Sky.all.size],
     name: name_at(number),
     advice: "Nobody has mapped this one, and the road goes on forever. There is a way across, though. I checked.",

@@ -40,6 +40,11 @@ pub fn Progress.stars(self, number: Int) -> Stars {
   @best.get(number) else 0
 }
 
+// The stars of ravines 1 to `last`.
+pub fn Progress.total(self, last: Size) -> Int {
+  List.filled_by(last, i => Int(@stars(i + 1))).sum()
+}
+
 pub fn Progress.record(edit self, number: Int, stars: Stars) {
   claim @stars(number) == max(old @stars(number), stars)
   claim every other: Int { other == number or @stars(other) == (old self).stars(other) }

@@ -8,6 +8,11 @@ test "the best result is kept, and play resumes at the first gap" {
   expect progress.first_uncrossed() == 3 and progress.first_uncrossed(from: 4) == 5
 }
 
+test "a total runs from the first ravine to the last, and leaves out any beyond" {
+  progress = json.decode<Progress>(`{"best":[[21,3],[20,2],[1,1],[0,3]]}`)
+  expect [0, 19, 20].map(last => progress.total(last)) == [0, 1, 3]
+}
+
 // Boaster's Gap can be crossed in two remarks, or in three.
 fn stars_for(route: [Int], had_hint: Bool) -> Stars? {
   var attempt = Attempt(story.levels[4].ravine)

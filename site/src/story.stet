@@ -299,5 +299,5 @@ fn story_level(
   cards: List<Card>,
 ) -> Level {
   ravine = Ravine.from(Puzzle { span, scene, cards }) else panic("{name} can't be spanned")
-  Level { heading: act.title, sky: act.sky, name, advice, ravine }
+  Level { billing: :act(act), sky: act.sky, name, advice, ravine }
 }

@@ -7,7 +7,8 @@ fn truth(mark: Int) -> Card { Card { statement: :simple(:exactly(0, :crow)), mar
 
 fn is_tightrope(span: Int, cards: List<Card>) -> Bool {
   ravine = Ravine.from(Puzzle { span, scene: Scene {}, cards }) else panic("it can't be spanned")
-  Tightrope.from(Level { heading: "", sky: :noon, name: "", advice: "", ravine }) is not none
+  Tightrope.from(Level { billing: :high_road, sky: :noon, name: "", advice: "", ravine })
+    is not none
 }
 
 test "one shortest way with a truth in it will do, though there are longer ones" {

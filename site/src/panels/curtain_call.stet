@@ -1,7 +1,7 @@
 // What takes the place of the cards once he's across.
 import icons { Icon }
 import ../game
-import ../high_road
+import ../level { Billing }
 import ../progress { Award }
 
 pub view CurtainCall(award: Award) {
@@ -22,7 +22,7 @@ pub view CurtainCall(award: Award) {
       </button>
       if game.is_home {
         <button class="high-road" on.click={game.take_high_road()}>
-          <Icon name={icons.mountain}/>{high_road.title}
+          <Icon name={icons.mountain}/>{Billing.high_road.heading()}
         </button>
       }
       <button on.click={game.play_again()}><Icon name={icons.rotate_ccw}/>"Play again"</button>

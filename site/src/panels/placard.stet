@@ -7,7 +7,7 @@ pub view Placard(id: RavineId, level: Level, now: Puzzle) {
   live excess = now.scene.nose - now.span
 
   <hgroup>
-    <p>{level.heading}</p>
+    <p>{level.billing.heading()}</p>
     <h2>"{id.label()}. {level.name}"</h2>
   </hgroup>
   <dl class="measures">

@@ -2,33 +2,30 @@
 import icons { Icon }
 import ../game
 import ../high_road
-import ../level { Act }
+import ../level { Act, Billing }
 import ../open_road
+import ../progress { Progress }
 import ../ravine_id { RavineId, high_road_length }
 import ../saved
 import ../story
 
 pub view Playbill(on.pick: RavineId) {
-  live story_stars =
-    List.filled_by(story.levels.size, i => Int(saved.numbered_stars.stars(i + 1))).sum()
-  live high_stars =
-    List.filled_by(high_road_length, i => Int(saved.high_road_stars.stars(i + 1))).sum()
   live encores = saved.numbered_stars.listed(open_road.first_number)
 
-  <p class="total">"{@story_stars} of the story’s {3 * story.levels.size} stars"</p>
+  <Total road="the story" progress={saved.numbered_stars} ravines={story.levels.size}/>
   for act in Act.all {
     <section>
       <h3>{act.title}</h3>
       for i, it in story.levels key i {
-        if it.heading == act.title {
+        if it.billing == :act(act) {
           <Ticket id={:numbered(i + 1)} name={it.name} on.pick={on.pick(value)}/>
         }
       }
     </section>
   }
-  <p class="total">"{@high_stars} of the High Road’s {3 * high_road_length} stars"</p>
+  <Total road="the High Road" progress={saved.high_road_stars} ravines={high_road_length}/>
   <section>
-    <h3>{high_road.title}</h3>
+    <h3>{Billing.high_road.heading()}</h3>
     for number in 1..=high_road_length {
       <Ticket
         id={:high(number)}
@@ -48,6 +45,10 @@ pub view Playbill(on.pick: RavineId) {
       <Ticket id={:numbered(number)} name={name} on.pick={on.pick(value)}/>
     }
   </section>
+}
+
+view Total(road: Str, progress: Progress, ravines: Size) {
+  <p class="total">"{progress.total(ravines)} of {road}’s {3 * ravines} stars"</p>
 }
 
 view Ticket(id: RavineId, name: Str, on.pick: RavineId) {

@@ -44,6 +44,21 @@ test "tabs that are open together pool their stars, and keep each ravine's best"
   expect one.is_visible("3. Shepherd’s Leap, 2 of 3 stars")
 }
 
+test "each act lists its own four ravines, and each ravine's placard names its act or road" {
+  tab = open_tab("/")
+  tab.click("Ravines")
+  acts = tab.texts(css("dialog h3"))[..5]
+  expect acts[0] == "Act I: Tall Tales" and acts[4] == "Act V: The Long Way Home"
+  for act in 0..5 {
+    tickets = tab.texts(css("dialog section:nth-of-type({act + 1}) .ticket"))
+    expect tickets.map(text => "{text.cut('.').0}") == List.filled_by(4, i => "{4 * act + i + 1}")
+  }
+
+  headings =
+    ["1", "20", "21", "H1"].flat_map(label => open_tab("/?ravine={label}").texts(css("hgroup p")))
+  expect headings == [acts[0], acts[4], "Encore: The Open Road", "The High Road"]
+}
+
 const encore = "section:last-of-type .ticket"
 
 test "the road's crossed ravines are listed in order, and the total leaves them out" {
