@@ -1,6 +1,8 @@
 // The address always names the ravine.
 import test_tabs { css, open_tab, wait }
-import ./playing { in_spotlight, lie_for_2, lie_for_3, nose, ravine_name, say, truth_for_1 }
+import ./playing {
+  in_spotlight, lie_for_2, lie_for_3, nose, ravine_name, say, stars_won, truth_for_1,
+}
 
 with test_tabs
 
@@ -11,7 +13,7 @@ test "the address is given the ravine's number, with no extra step for Back" {
   expect tab.address() == "/?ravine=1" and not tab.is_visible(notice)
   for sentence in [lie_for_3, lie_for_2] { say(tab, sentence) }
   tab.press("z")
-  expect nose(tab) == "6 ft" and tab.count(css(".awards .won")) == 3
+  expect nose(tab) == "6 ft" and stars_won(tab) == 3
   tab.reload()
   expect ravine_name(tab) == "1. Fibber’s Ditch" and nose(tab) == "1 ft"
 

@@ -1,6 +1,6 @@
 import json
 import test_tabs { BrowserTab, css, open_tab, role, wait }
-import ./playing { cross, in_sight, lie_for_2, lie_for_3, nose, ravine_name, say }
+import ./playing { cross, in_sight, lie_for_2, lie_for_3, nose, ravine_name, say, verdicts }
 import ./story
 import ./progress { Progress }
 import ./road
@@ -54,7 +54,7 @@ test "the same boast is a lie when he opens with it, and true later on" {
   say(tab, "My nose is longer than 2 feet.")
 
   // The card is marked 4, but there were only 3 feet to take.
-  expect tab.texts(css(".script .verdict")) == ["Lie +2", "True −3"] and nose(tab) == "0 ft"
+  expect verdicts(tab) == ["Lie +2", "True −3"] and nose(tab) == "0 ft"
 }
 
 test "a shout scares a crow out of the picture, and taking it back brings the crow home" {

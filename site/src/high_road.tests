@@ -1,5 +1,5 @@
 import test_tabs { BrowserTab, css, open_tab, wait }
-import ./playing { cross, in_sight, in_spotlight, nose, ravine_name, say }
+import ./playing { cross, in_sight, in_spotlight, nose, ravine_name, say, stars_won, verdicts }
 import ./solver { shortest_route }
 import ./statement { Clause }
 import ./story
@@ -49,10 +49,6 @@ test "no two ravines have the same statements, name or advice" {
   expect Set.of(levels.map(it => it.name)).size == 50
   expect Set.of(levels.map(it => it.advice)).size == 50
 }
-
-fn verdicts(tab: BrowserTab) -> List<Text> { tab.texts(css(".script .verdict")) }
-
-fn stars_won(tab: BrowserTab) -> Int { tab.count(css(".awards .won")) }
 
 // The nose, the sheep that can be seen and the cards that are left.
 fn position(tab: BrowserTab) -> (Text, Int, Int) {

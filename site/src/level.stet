@@ -31,6 +31,8 @@ pub data Level { billing: Billing, sky: Sky, name: Text, advice: Text, ravine: R
 // The story and the High Road write out their cards with these three.
 pub fn spoken(statement: Statement, mark: Mark) -> Card { Card { statement, mark } }
 
-pub fn shouted(statement: Statement, mark: Mark) -> Card { Card { statement, mark, voice: :shouted } }
+pub fn shouted(statement: Statement, mark: Mark) -> Card {
+  Card { statement, mark, voice: :shouted }
+}
 
 pub fn sung(statement: Statement, mark: Mark) -> Card { Card { statement, mark, voice: :sung } }

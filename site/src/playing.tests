@@ -4,13 +4,22 @@ import ./puzzle { Puzzle }
 import ./solver
 import ./wording
 
-// With motion turned off, everything can be measured where it comes to rest.
-pub fn open_still(number: Int) -> BrowserTab { open_still_at("{number}") }
-
-pub fn open_still_at(label: Str) -> BrowserTab {
+// Opens a ravine, such as "7" or "H7". `is_still` turns motion off, so that everything can be
+// measured where it comes to rest. If there's anything to be `said`, the line is stopped first.
+pub fn open_ravine(
+  label: Str,
+  said: [Str] = [],
+  is_still: Bool = false,
+  is_touch: Bool = false,
+  screen: (Int, Int)? = none,
+) -> BrowserTab {
   tab = open_blank_tab()
-  tab.set_reduced_motion(true)
+  if is_still { tab.set_reduced_motion(true) }
+  if is_touch { tab.add_touch_screen() }
+  if screen is some((width, height)) { tab.resize(width, height) }
   tab.visit("/?ravine={label}")
+  if not said.is_empty() { tab.click("Stop") }
+  for sentence in said { say(tab, sentence) }
   tab
 }
 
@@ -21,6 +30,15 @@ pub fn in_spotlight(tab: BrowserTab) -> Text {
 }
 
 pub fn nose(tab: BrowserTab) -> Text { tab.texts(css(".tag")).join("|") }
+
+pub fn transcript(tab: BrowserTab) -> List<Text> { tab.texts(css(".script q")) }
+
+pub fn verdicts(tab: BrowserTab) -> List<Text> { tab.texts(css(".script .verdict")) }
+
+// The words under each star that the crossing has won.
+pub fn awards(tab: BrowserTab) -> List<Text> { tab.texts(css(".awards .won")) }
+
+pub fn stars_won(tab: BrowserTab) -> Int { tab.count(css(".awards .won")) }
 
 // The things that match `selector`, leaving out any that's hidden or off the stage.
 pub fn in_sight(tab: BrowserTab, selector: Str) -> List<BoundingBox> {

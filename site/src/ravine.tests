@@ -1,9 +1,8 @@
-import ./puzzle { Card }
 import ./statement { Scene }
+import ./toy_cards { lie }
 
 fn fewest_for(span: Int) -> Int? {
-  cards = [2, 4].map(mark => Card { statement: :simple(:exactly(1, :crow)), mark })
-  Ravine.from(Puzzle { span, scene: Scene { nose: 1 }, cards })?.fewest
+  Ravine.from(Puzzle { span, scene: Scene { nose: 1 }, cards: [lie(2), lie(4)] })?.fewest
 }
 
 test "a ravine can be made only of a gap that the cards span" {

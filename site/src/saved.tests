@@ -1,15 +1,12 @@
 import test_tabs { BrowserTab, css, open_blank_tab, open_tab, wait }
 import ./playing {
-  in_sight, in_spotlight, lie_for_2, lie_for_3, nose, ravine_name, say, truth_for_1,
+  in_sight, in_spotlight, lie_for_2, lie_for_3, nose, ravine_name, say, stars_won, truth_for_1,
+  verdicts,
 }
 
 with test_tabs
 
 fn nose_and_cards(tab: BrowserTab) -> (Text, Int) { (nose(tab), tab.count(css(".offer"))) }
-
-fn verdicts(tab: BrowserTab) -> List<Text> { tab.texts(css(".script .verdict")) }
-
-fn stars_won(tab: BrowserTab) -> Int { tab.count(css(".awards .won")) }
 
 fn pick(tab: BrowserTab, ticket: Str) {
   tab.click("Ravines")

@@ -1,6 +1,6 @@
 // What has to be in sight, on screens of every size.
 import test_tabs { BoundingBox, BrowserTab, css, open_blank_tab, wait }
-import ./playing { cross, lie_for_3, open_still, open_still_at, say }
+import ./playing { cross, lie_for_3, open_ravine, say, transcript }
 import ./road
 
 with test_tabs
@@ -16,7 +16,7 @@ fn holds(outer: BoundingBox, inner: BoundingBox) -> Bool {
 }
 
 test "the cricket's longest advice leaves room to read the first remark" {
-  tab = open_still(1)
+  tab = open_ravine("1", is_still: true)
   tab.resize(900, 700)
   say(tab, lie_for_3)
   expect holds(tab.bounding_box(css(".script")), tab.bounding_box(css(".script li")))
@@ -25,7 +25,7 @@ test "the cricket's longest advice leaves room to read the first remark" {
 // A test can't enlarge the browser's text, so the longest advice and titles stand in for that.
 test "nothing beside the stage is cut off, and there is room to read any remark whole" {
   set_time_limit(120s)
-  tab = open_still(each(1, 5, 20, 408, Int.max_value() - 1))
+  tab = open_ravine("{each(1, 5, 20, 408, Int.max_value() - 1)}", is_still: true)
   for key in ["space", "s", "space"] { tab.press(key) }
   for (width, height) in [(900, 700), (960, 600), (1024, 768), (1366, 650), (1920, 1080)] {
     tab.resize(width, height)
@@ -39,7 +39,7 @@ test "nothing beside the stage is cut off, and there is room to read any remark 
 
 // Its second half's evidence quotes the whole of the joined remark before it.
 test "there is room to read the longest joined remark whole, with its evidence" {
-  tab = open_still_at("H17")
+  tab = open_ravine("H17", is_still: true)
   say(tab, "My nose is longer than 9 feet, and I just mentioned the sheep ♪")
   say(tab, "There are more clouds than sheep, or I just mentioned my nose!")
   for (width, height) in [(900, 700), (960, 600), (1024, 600), (1366, 650), (1920, 1080)] {
@@ -51,7 +51,7 @@ test "there is room to read the longest joined remark whole, with its evidence" 
 }
 
 test "a large phone on its side shows the button that says a card" {
-  tab = open_still(1)
+  tab = open_ravine("1", is_still: true)
   tab.resize(932, 430)
   expect bottom(tab.bounding_box("Say it")) <= 430.0
 }
@@ -61,7 +61,7 @@ const phones = [(280, 653), (320, 568), (360, 740), (390, 844), (412, 915), (440
 
 test "on any phone, the scene, the spotlight and its button fit on the screen together" {
   set_time_limit(120s)
-  tab = open_still(20)
+  tab = open_ravine("20", is_still: true)
   for (short, long) in phones {
     for (width, height) in [(short, long), (long, short)] {
       tab.resize(width, height)
@@ -73,14 +73,14 @@ test "on any phone, the scene, the spotlight and its button fit on the screen to
 }
 
 test "a narrow phone shows the length on each card" {
-  tab = open_still(1)
+  tab = open_ravine("1", is_still: true)
   tab.resize(280, 653)
   expect tab.bounding_boxes(css(".mark")).all(mark => mark.x + mark.width <= 280.0)
 }
 
 test "on any phone, the longest joined cards can be read in full" {
   set_time_limit(120s)
-  tab = open_still_at(each("H17", "H25"))
+  tab = open_ravine(each("H17", "H25"), is_still: true)
   for (short, long) in phones {
     for (width, height) in [(short, long), (long, short)] {
       tab.resize(width, height)
@@ -102,14 +102,14 @@ fn expect_no_spill(tab: BrowserTab) {
 
 test "on any phone, nothing runs off the side, before the crossing or after it" {
   set_time_limit(120s)
-  tab = open_still(20)
+  tab = open_ravine("20", is_still: true)
   expect_no_spill(tab)
   cross(tab, road.level_of(:numbered(20)).ravine.puzzle)
   expect_no_spill(tab)
 }
 
 test "on a small phone, the longest line can be stopped without scrolling" {
-  tab = open_still(20)
+  tab = open_ravine("20", is_still: true)
   tab.resize(375, 667)
   expect bottom(tab.bounding_box("Stop")) <= 667.0
 }
@@ -151,7 +151,7 @@ test "every ravine opens with its scene, its cards, Say it, Stop and Take back o
 }
 
 test "a hint doesn't move Say it, though it's shorter than the cricket's welcome" {
-  tab = open_still(1)
+  tab = open_ravine("1", is_still: true)
   tab.resize(900, 700)
   before = tab.bounding_box("Say it")
   tab.press("c")
@@ -163,7 +163,7 @@ test "nothing that the cricket says moves the buttons, on any screen" {
   set_time_limit(120s)
   screens = promised_screens[..] + [(280, 653), (1280, 800)]
   (width, height) = screens[each(0..screens.size)]
-  tab = open_still(1)
+  tab = open_ravine("1", is_still: true)
   tab.resize(width, height)
   (buttons, page) = (css(".say, .stop, .take-back"), css("body"))
   for label in ["1", "20", "H25"] {
@@ -190,7 +190,7 @@ test "nothing that the cricket says moves the buttons, on any screen" {
 
 test "the notice of a bad link is in sight, and neither covers nor moves anything" {
   set_time_limit(120s)
-  tab = open_still(1)
+  tab = open_ravine("1", is_still: true)
   for (width, height) in promised_screens[..] + [(280, 653)] {
     tab.resize(width, height)
     tab.visit("/?ravine=")
@@ -204,28 +204,28 @@ test "the notice of a bad link is in sight, and neither covers nor moves anythin
   }
 }
 
-// Opens H25 with its first six cards said, in the order that they hang.
-fn six_remarks_in(screen: (Int, Int), is_touch: Bool) -> BrowserTab {
-  tab = open_blank_tab()
-  if is_touch { tab.add_touch_screen() }
-  tab.set_reduced_motion(true)
-  tab.resize(screen.0, screen.1)
-  tab.visit("/?ravine=H25")
-  tab.press("s")
-  for _ in 0..6 {
-    tab.press("space")
-    wait(600ms)
-  }
-
-  tab
-}
+// These are the first six of H25's cards, in the order that they hang.
+const six_remarks = [
+  "There are more sheep than clouds.",
+  "There are exactly 3 sheep, or I just mentioned my nose.",
+  "My nose is an odd number of feet.",
+  "I just mentioned the sheep ♪",
+  "The number of sheep is odd, and my nose is longer than 3 feet ♪",
+  "There are more sheep than crows.",
+]
 
 test "each × can be scrolled to and pressed, covers no word, and stays within the screen's sides" {
   set_time_limit(120s)
   screens = promised_screens[..] + [(280, 653)]
   (width, height) = screens[each(0..screens.size)]
   screen = BoundingBox { x: 0.0, y: 0.0, width: F64(width), height: F64(height) }
-  tab = six_remarks_in((width, height), is_touch: each(false, true))
+  tab = open_ravine(
+    "H25",
+    said: six_remarks,
+    is_still: true,
+    is_touch: each(false, true),
+    screen: (width, height),
+  )
   expect not tab.overflows_horizontally(css("html"))
   expect not tab.overflows_horizontally(css(".script"))
   for number in 1..=6 {
@@ -244,8 +244,9 @@ test "each × can be scrolled to and pressed, covers no word, and stays within t
 test "a double click or tap on any × strikes out that remark, and does nothing else" {
   set_time_limit(180s)
   is_touch = each(false, true)
-  tab = six_remarks_in(promised_screens[each(0..promised_screens.size)], is_touch)
-  (said, kept) = (tab.texts(css(".script q")), tab.stored(:local, "attempt/H25"))
+  screen = promised_screens[each(0..promised_screens.size)]
+  tab = open_ravine("H25", said: six_remarks, is_still: true, is_touch: is_touch, screen: screen)
+  (said, kept) = (transcript(tab), tab.stored(:local, "attempt/H25"))
   for place in 0..6 {
     tab.store(:local, "attempt/H25", kept)
     tab.reload()
@@ -263,7 +264,7 @@ test "a double click or tap on any × strikes out that remark, and does nothing 
       tab.double_click("Strike out remark {place + 1}")
     }
 
-    expect (place, tab.texts(css(".script q"))) == (place, said[..place] + said[place + 1..])
+    expect (place, transcript(tab)) == (place, said[..place] + said[place + 1..])
     expect (place, playing.in_spotlight(tab)) == (place, said[place])
   }
 }
@@ -272,7 +273,7 @@ test "a double click or tap on any × strikes out that remark, and does nothing 
 test "in a small, wide window, the first ravine can be read and crossed" {
   set_time_limit(120s)
   (width, height) = each((412, 375), (360, 320))
-  tab = open_still(1)
+  tab = open_ravine("1", is_still: true)
   tab.resize(width, height)
   expect can_read_cards(tab, tab.bounding_box(css("body")))
   expect not tab.overflows_horizontally(css("html"))
@@ -288,7 +289,7 @@ test "in a small, wide window, the longest cards can be read" {
     ("18", List.filled(1, (480, 320))),
     ("H25", [(280, 280), (300, 280), (412, 375), (500, 400)]),
   )
-  tab = open_still_at(label)
+  tab = open_ravine(label, is_still: true)
   for (width, height) in windows {
     tab.resize(width, height)
     expect (width, can_read_cards(tab, tab.bounding_box(css("body")))) == (width, true)

@@ -1,9 +1,7 @@
 import ./puzzle { Card }
 import ./statement { Scene }
+import ./toy_cards { lie, truth }
 
-// There are no crows in these puzzles, and the nose starts at one foot.
-fn lie(mark: Int) -> Card { Card { statement: :simple(:exactly(1, :crow)), mark } }
-fn truth(mark: Int) -> Card { Card { statement: :simple(:exactly(0, :crow)), mark } }
 fn gap(span: Int, cards: List<Card>) -> Puzzle { Puzzle { span, scene: Scene {}, cards } }
 
 test "the shortest route wins, even if a longer one comes first" {

@@ -1,6 +1,6 @@
 // Striking out one remark, on the page.
 import test_tabs { BrowserTab, css, open_tab, wait }
-import ./playing { in_sight, in_spotlight, nose, say }
+import ./playing { in_sight, in_spotlight, nose, open_ravine, say, stars_won, transcript }
 
 with test_tabs
 
@@ -11,26 +11,17 @@ const c = "There are exactly 3 sheep."
 const d = "The crows and trees are equal in number."
 const e = "There is exactly 1 cloud."
 
-fn having_said(label: Str, sentences: [Str]) -> BrowserTab {
-  tab = open_tab("/?ravine={label}")
-  tab.click("Stop")
-  for sentence in sentences { say(tab, sentence) }
-  tab
-}
-
 fn strike(tab: BrowserTab, number: Int) {
   tab.click("Strike out remark {number}")
   wait(1s)
 }
-
-fn transcript(tab: BrowserTab) -> List<Text> { tab.texts(css(".script q")) }
 
 fn effects(tab: BrowserTab) -> List<Text> { tab.texts(css(".script .verdict, .lengths")) }
 
 fn on_line(tab: BrowserTab) -> List<Text> { tab.texts(css(".offer .words")) }
 
 test "a remark that's struck out returns to the line, and doesn't count toward the fewest" {
-  tab = having_said("3", [b, d, c])
+  tab = open_ravine("3", said: [b, d, c])
   expect nose(tab) == "16 ft" and tab.count(css(".strike")) == 3
   strike(tab, 2)
   expect nose(tab) == "10 ft" and transcript(tab) == [b, c]
@@ -38,11 +29,11 @@ test "a remark that's struck out returns to the line, and doesn't count toward t
   expect tab.texts(css(".bubble")) == ["{c} Lie +4"]
   expect on_line(tab) == [a, d, e] and in_spotlight(tab) == d
   say(tab, e)
-  expect tab.count(css(".awards .won")) == 3 and tab.count(css(".script button")) == 0
+  expect stars_won(tab) == 3 and tab.count(css(".script button")) == 0
 }
 
 test "the attempt is kept as it then stands, and Take back doesn't bring the remark back" {
-  tab = having_said("3", [d, c, b])
+  tab = open_ravine("3", said: [d, c, b])
   strike(tab, 1)
   expect nose(tab) == "10 ft"
   if each(true, false) { tab.reload() }
@@ -53,7 +44,7 @@ test "the attempt is kept as it then stands, and Take back doesn't bring the rem
 
 test "striking out a shout brings its crow home" {
   shout = "There are exactly 3 sheep!"
-  tab = having_said("13", [shout, "The trees and clouds are equal in number."])
+  tab = open_ravine("13", said: [shout, "The trees and clouds are equal in number."])
   expect nose(tab) == "6 ft" and in_sight(tab, ".crow").size == 2
   strike(tab, 1)
   expect nose(tab) == "0 ft" and in_sight(tab, ".crow").size == 3
@@ -64,7 +55,7 @@ const song = "There are exactly 5 sheep ♪"
 const after_song = "The number of sheep is odd, and I just told a lie."
 
 test "striking out the last remark is Take back, and striking out a song sends its sheep away" {
-  tab = having_said("H3", [song, after_song])
+  tab = open_ravine("H3", said: [song, after_song])
   expect nose(tab) == "2 ft"
   tab.click("Take back")
   (screen, kept) = (tab.screen(), tab.stored(:local, "attempt/H3"))
@@ -79,7 +70,7 @@ test "striking out the last remark is Take back, and striking out a song sends i
 }
 
 test "a later remark is judged afresh, so a truth can turn into a lie" {
-  tab = having_said("H3", [song, after_song])
+  tab = open_ravine("H3", said: [song, after_song])
   expect effects(tab) == ["Lie +5", "1 → 6 ft", "True −4", "6 → 2 ft"]
   strike(tab, 1)
   expect nose(tab) == "5 ft" and effects(tab) == ["Lie +4", "1 → 5 ft"]
@@ -88,17 +79,17 @@ test "a later remark is judged afresh, so a truth can turn into a lie" {
 }
 
 test "striking out clears a hint, which still costs its star" {
-  tab = having_said("3", [b, d, c])
+  tab = open_ravine("3", said: [b, d, c])
   tab.click("Ask the cricket")
   expect tab.has_text(css(".cricket p"), "Take back 2 remarks.")
   strike(tab, 2)
   expect not tab.has_text(css(".cricket p"), "Take back 2 remarks.")
   say(tab, e)
-  expect tab.count(css(".awards .won")) == 2 and tab.is_visible("The cricket helped")
+  expect stars_won(tab) == 2 and tab.is_visible("The cricket helped")
 }
 
 test "a double click strikes out one remark, and after Enter the space bar says its card" {
-  tab = having_said("3", [b, d, c])
+  tab = open_ravine("3", said: [b, d, c])
   tab.double_click("Strike out remark 1")
   expect nose(tab) == "11 ft" and transcript(tab) == [d, c]
   for _ in 0..10 {
@@ -112,7 +103,7 @@ test "a double click strikes out one remark, and after Enter the space bar says 
 }
 
 test "after a click on a ×, the space bar says its card, however soon after a remark" {
-  tab = having_said("3", [b, d])
+  tab = open_ravine("3", said: [b, d])
   tab.press("space")
   tab.click("Strike out remark 1")
   tab.press("space")
@@ -121,7 +112,7 @@ test "after a click on a ×, the space bar says its card, however soon after a r
 
 // Without (d), the nose fits after (e), whether or not (a) came next.
 test "if the later remarks now make the nose fit, he crosses there, and his stars are saved" {
-  tab = having_said("3", [d, b, c, e])
+  tab = open_ravine("3", said: [d, b, c, e])
   if each(false, true) { say(tab, a) }
   tab.press_in("Strike out remark 1", "enter")
   expect nose(tab) == "8 ft" and transcript(tab) == [b, c, e] and tab.count(css(".strike")) == 0
@@ -143,8 +134,8 @@ test "a line that was waiting on a hint rolls on, after its card has had its ful
 }
 
 test "of two tabs on one ravine, the attempt of the one that struck out last is kept" {
-  first = having_said("3", [b, d, c])
-  second = having_said("3", [a])
+  first = open_ravine("3", said: [b, d, c])
+  second = open_ravine("3", said: [a])
   strike(first, 1)
   expect transcript(first) == [d, c] and transcript(second) == [b, d, c, a]
   second.reload()
@@ -152,7 +143,7 @@ test "of two tabs on one ravine, the attempt of the one that struck out last is 
 }
 
 test "after a strike that crosses, the next keys don't skip the result" {
-  tab = having_said("3", [d, b, c, e])
+  tab = open_ravine("3", said: [d, b, c, e])
   expect nose(tab) == "14 ft"
   tab.click("Strike out remark 1")
   for key in ["space", "enter"] {
@@ -160,14 +151,14 @@ test "after a strike that crosses, the next keys don't skip the result" {
     tab.press(key)
   }
 
-  expect tab.address() == "/?ravine=3" and tab.count(css(".awards .won")) == 3
+  expect tab.address() == "/?ravine=3" and stars_won(tab) == 3
   wait(1s)
   tab.press("space")
   expect tab.address() == "/?ravine=4"
 }
 
 test "after a strike that doesn't cross, the space bar speaks at once" {
-  tab = having_said("3", [b, d, c])
+  tab = open_ravine("3", said: [b, d, c])
   tab.click("Strike out remark 2")
   expect nose(tab) == "10 ft"
   wait(100ms)
@@ -177,7 +168,7 @@ test "after a strike that doesn't cross, the space bar speaks at once" {
 
 // Takes him across ravine 3 by one of the moves that can.
 fn crossed_by(move: Str) -> BrowserTab {
-  tab = having_said("3", if move.starts_with("×") { [d, b, c, e][..] } else { [b, c][..] })
+  tab = open_ravine("3", said: if move.starts_with("×") { [d, b, c, e][..] } else { [b, c][..] })
   while not move.starts_with("×") and in_spotlight(tab) != e { tab.press("right") }
 
   match move {
@@ -203,7 +194,7 @@ test "however he crosses, the main button rests for half a second, however it's 
       key => tab.press_in("Next ravine", key)
     }
 
-    expect (press, tab.address(), tab.count(css(".awards .won"))) == (press, "/?ravine=3", 3)
+    expect (press, tab.address(), stars_won(tab)) == (press, "/?ravine=3", 3)
   }
 
   wait(100ms)
@@ -212,7 +203,7 @@ test "however he crosses, the main button rests for half a second, however it's 
 }
 
 test "on the High Road, a strike that crosses after a hint wins two of that road's stars" {
-  tab = having_said("H3", [
+  tab = open_ravine("H3", said: [
     "There are exactly 4 sheep.",
     song,
     "My nose is shorter than 4 feet ♪",
@@ -223,7 +214,7 @@ test "on the High Road, a strike that crosses after a hint wins two of that road
   expect tab.has_text(css(".cricket p"), "Take back 4 remarks.")
   strike(tab, 1)
   expect tab.texts(css(".lengths")) == ["1 → 6 ft", "6 → 12 ft", "12 → 8 ft"]
-  expect tab.count(css(".awards .won")) == 2 and tab.is_visible("The cricket helped")
+  expect stars_won(tab) == 2 and tab.is_visible("The cricket helped")
   tab.click("Ravines")
   expect tab.texts(css(".total")) == ["0 of the story’s 60 stars", "2 of the High Road’s 90 stars"]
   tab.reload()
@@ -231,7 +222,7 @@ test "on the High Road, a strike that crosses after a hint wins two of that road
 }
 
 test "another move ends the rest after a strike that crosses" {
-  tab = having_said("3", [d, b, c, e])
+  tab = open_ravine("3", said: [d, b, c, e])
   tab.click("Strike out remark 1")
   for key in ["right", "space"] {
     wait(100ms)

@@ -1,9 +1,6 @@
 import ./puzzle { Card }
 import ./statement { Scene }
-
-// There are no crows in these puzzles, and the nose starts at one foot.
-fn lie(mark: Int) -> Card { Card { statement: :simple(:exactly(1, :crow)), mark } }
-fn truth(mark: Int) -> Card { Card { statement: :simple(:exactly(0, :crow)), mark } }
+import ./toy_cards { lie, truth }
 
 fn is_tightrope(span: Int, cards: List<Card>) -> Bool {
   ravine = Ravine.from(Puzzle { span, scene: Scene {}, cards }) else panic("it can't be spanned")

@@ -1,11 +1,9 @@
 import test_tabs { BrowserTab, css, open_blank_tab, open_tab, wait }
-import ../playing { cross, lie_for_2, lie_for_3, nose, ravine_name, say }
+import ../playing { awards, cross, lie_for_2, lie_for_3, nose, ravine_name, say, stars_won }
 import ../ravine_id { RavineId }
 import ../road
 
 with test_tabs
-
-fn stars_won(tab: BrowserTab) -> List<Text> { tab.texts(css(".awards .won")) }
 
 test "a hint costs a star even after starting over, but playing again can win it" {
   tab = open_tab("/")
@@ -13,10 +11,10 @@ test "a hint costs a star even after starting over, but playing again can win it
   tab.click("Ask the cricket")
   tab.click("Start over")
   for sentence in [lie_for_3, lie_for_2] { say(tab, sentence) }
-  expect stars_won(tab) == ["An exact fit", "In only 2 remarks"]
+  expect awards(tab) == ["An exact fit", "In only 2 remarks"]
   tab.click("Play again")
   for sentence in [lie_for_3, lie_for_2] { say(tab, sentence) }
-  expect stars_won(tab) == ["An exact fit", "In only 2 remarks", "Without a hint"]
+  expect awards(tab) == ["An exact fit", "In only 2 remarks", "Without a hint"]
 }
 
 test "the long way round costs a star" {
@@ -24,7 +22,7 @@ test "the long way round costs a star" {
   say(tab, "There are more crows than trees.")
   say(tab, "There are exactly 3 clouds.")
   say(tab, "There are exactly 2 sheep.")
-  expect stars_won(tab) == ["An exact fit", "Without a hint"]
+  expect awards(tab) == ["An exact fit", "Without a hint"]
   expect tab.is_visible("It can be done in 2") and tab.is_visible("Across, on 2 lies and 1 truth!")
   tab.click("Ravines")
   expect tab.is_visible("5. Boaster’s Gap, 2 of 3 stars")
@@ -44,7 +42,7 @@ test "the game can be played though its storage is damaged and full" {
   tab.visit("/")
   tab.set_storage_full(true)
   for sentence in [lie_for_3, lie_for_2] { say(tab, sentence) }
-  expect stars_won(tab).size == 3
+  expect stars_won(tab) == 3
 }
 
 fn visit_and_cross(tab: BrowserTab, id: RavineId) {

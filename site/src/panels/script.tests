@@ -1,5 +1,7 @@
 import test_tabs { css, open_tab }
-import ../playing { in_spotlight, lie_for_2, lie_for_3, nose, say, truth_for_1 }
+import ../playing {
+  in_spotlight, lie_for_2, lie_for_3, nose, say, transcript, truth_for_1, verdicts,
+}
 
 with test_tabs
 
@@ -9,8 +11,8 @@ test "each remark is listed with its verdict, its evidence and its effect" {
   say(tab, lie_for_3)
   say(tab, truth_for_1)
   expect tab.texts(css(".bubble")) == ["There are exactly 3 trees. True −1"]
-  expect tab.texts(css(".script q")) == [lie_for_3, truth_for_1]
-  expect tab.texts(css(".script .verdict")) == ["Lie +3", "True −1"]
+  expect transcript(tab) == [lie_for_3, truth_for_1]
+  expect verdicts(tab) == ["Lie +3", "True −1"]
   expect tab.texts(css(".evidence"))
     == ["He could see 2 crows and 3 trees.", "He could see 3 trees."]
   expect tab.texts(css(".lengths")) == ["1 → 4 ft", "4 → 3 ft"]
@@ -24,7 +26,7 @@ test "a remark that's taken back returns to the spotlight" {
   expect tab.texts(css(".measures div")) == ["Gap 6 ft", "Nose 2 ft", "Short by 4 ft"]
   tab.click("Take back")
   expect nose(tab) == "0 ft" and in_spotlight(tab) == lie_for_2
-  expect tab.texts(css(".script q")) == [truth_for_1]
+  expect transcript(tab) == [truth_for_1]
 }
 
 test "starting over puts every card back" {

@@ -1,5 +1,5 @@
 import test_tabs { BoundingBox, BrowserTab, css }
-import ../playing { in_sight, open_still, open_still_at, say }
+import ../playing { in_sight, open_ravine, say }
 
 with test_tabs
 
@@ -13,7 +13,7 @@ fn drawn_length(tab: BrowserTab) -> Int? {
 }
 
 test "the nose is drawn to the ruler's scale, and becomes a bridge that he crosses" {
-  tab = open_still(7)
+  tab = open_ravine("7", is_still: true)
   expect drawn_length(tab) == 1 and tab.count(css(".ruler circle")) == 12
   say(tab, "My nose is an even number of feet.")
   expect drawn_length(tab) == 5
@@ -30,17 +30,18 @@ test "the nose is drawn to the ruler's scale, and becomes a bridge that he cross
 
 test "five of a kind are all drawn, and apart from each other" {
   (number, thing) = each((10, ".crow"), (4, ".tree"), (7, ".sheep"), (11, ".cloud"))
-  boxes = open_still(number).bounding_boxes(css(thing))
+  boxes = open_ravine("{number}", is_still: true).bounding_boxes(css(thing))
   expect boxes.size == 5
   expect boxes.all(box => boxes.count(other => other.overlaps(box)) == 1)
 }
 
 test "a wide ravine's ruler is numbered right up to its span" {
-  expect open_still(12).texts(css(".ruler text")) == ["1", "3", "5", "7", "9", "11", "13", "15"]
+  expect open_ravine("12", is_still: true).texts(css(".ruler text"))
+    == ["1", "3", "5", "7", "9", "11", "13", "15"]
 }
 
 test "the card that would be said hangs above the button, with the others apart from it" {
-  tab = open_still(19)
+  tab = open_ravine("19", is_still: true)
   for button in ["Previous card", "Previous card", "Say it", "Next card", "Take back"] {
     tab.click(button)
     lit = tab.bounding_box(css(".offer[aria-current]"))
@@ -52,7 +53,7 @@ test "the card that would be said hangs above the button, with the others apart 
 const countable = ".crow, .tree, .sheep, .cloud"
 
 test "the crows go out of sight one by one, and starting over brings them all back" {
-  tab = open_still(15)
+  tab = open_ravine("15", is_still: true)
   expect in_sight(tab, ".crow").size == 2
   say(tab, "There are more sheep than trees!")
   expect in_sight(tab, ".crow").size == 1
@@ -65,7 +66,7 @@ test "the crows go out of sight one by one, and starting over brings them all ba
 // Ravine 408 has five of everything.
 test "on a full stage, each thing is big enough to count, and nothing covers it" {
   set_time_limit(120s)
-  tab = open_still(408)
+  tab = open_ravine("408", is_still: true)
   tab.resize(each(320, 1280), 800)
   say(tab, "My nose is an odd number of feet.")
   smallest = tab.bounding_box(css(".stage")).width / 30.0
@@ -85,7 +86,7 @@ test "the longest remark hides nothing that has to be counted, on any size of sc
     ("4", "The sheep and clouds are equal in number.", 13),
     ("H17", "My nose is longer than 9 feet, and I just mentioned the sheep ♪", 12),
   )
-  tab = open_still_at(label)
+  tab = open_ravine(label, is_still: true)
   say(tab, remark)
   phones = [(320, 640), (360, 740), (390, 800), (568, 320), (844, 390)]
   for (width, height) in phones[..] + [(560, 800), (562, 800), (900, 700), (1920, 1080)] {
