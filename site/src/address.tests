@@ -27,6 +27,19 @@ test "the address is given the ravine's number, with no extra step for Back" {
   expect ravine_name(tab) == "1. Fibber’s Ditch" and tab.address() == "/?ravine=1"
 }
 
+test "the next visit opens at the first ravine that's still to be crossed" {
+  tab = open_tab("/")
+  for sentence in [lie_for_3, lie_for_2] { say(tab, sentence) }
+  expect ravine_name(tab) == "1. Fibber’s Ditch"
+  tab.visit("/")
+  expect ravine_name(tab) == "2. Honest Hollow"
+}
+
+test "an address that names no ravine opens the first" {
+  tab = open_tab("/?ravine={each("0", "-3", "two", "", "99999999999999999999")}")
+  expect ravine_name(tab) == "1. Fibber’s Ditch"
+}
+
 test "there's a notice just when the link gave a ravine that isn't valid" {
   tab = open_tab("/?ravine=2")
   expect not tab.is_visible(notice)

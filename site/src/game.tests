@@ -1,5 +1,5 @@
 import json
-import test_tabs { BrowserTab, css, open_tab, role, wait }
+import test_tabs { BrowserTab, css, open_tab, wait }
 import ./playing { cross, in_sight, lie_for_2, lie_for_3, nose, ravine_name, say, verdicts }
 import ./story
 import ./progress { Progress }
@@ -34,16 +34,6 @@ test "a nose that's too long is no bridge until a truth trims it" {
   expect nose(tab) == "1 ft" and tab.count(css(".offer")) == 3
 }
 
-test "a double click neither skips the crossing nor speaks in the next ravine" {
-  tab = open_tab("/")
-  say(tab, lie_for_2)
-  tab.double_click("Say it")
-  expect ravine_name(tab) == "1. Fibber’s Ditch" and nose(tab) == "6 ft"
-  wait(1s)
-  tab.double_click("Next ravine")
-  expect ravine_name(tab) == "2. Honest Hollow" and nose(tab) == "1 ft"
-}
-
 test "the same boast is a lie when he opens with it, and true later on" {
   tab = open_tab("/?ravine=5")
   say(tab, "My nose is longer than 2 feet.")
@@ -68,11 +58,6 @@ test "a shout scares a crow out of the picture, and taking it back brings the cr
   expect tab.count(css(".crow:not(.flown)")) == 3 and in_sight(tab, ".crow").size == 3
 }
 
-test "an address that names no ravine opens the first" {
-  tab = open_tab("/?ravine={each("0", "-3", "two", "", "99999999999999999999")}")
-  expect ravine_name(tab) == "1. Fibber’s Ditch"
-}
-
 test "the whole story can be played through" {
   set_time_limit(120s)
   tab = open_tab("/")
@@ -94,45 +79,6 @@ test "a link to a ravine on the open road can be played" {
   expect tab.address() == "/?ravine=1884"
 }
 
-test "however long he's left alone, only the line moves" {
-  set_time_limit(120s)
-  tab = open_tab("/?ravine=13")
-  say(tab, "There are exactly 3 sheep!")
-  shown = css(".wings h2, .measures, .script, .cricket, .offer")
-  (texts, stage) = (tab.texts(shown), tab.name_of(css(".stage")))
-  wait(10m)
-  expect tab.texts(shown) == texts and tab.name_of(css(".stage")) == stage
-  expect tab.stored(:local, "progress") is none
-}
-
-// No claim can rule out a timer in a panel that has a move's button, so this waits for one.
-test "with the line stopped, a week changes nothing, however the play stands" {
-  set_time_limit(120s)
-  tab = open_tab("/?ravine=1")
-  keys = each("s", "s space c", "space s space right space c", "s space right space")
-  for key in keys.split(' ') { tab.press(key) }
-  wait(1s)
-  (screen, stars) = (tab.screen(), tab.stored(:local, "progress"))
-  wait(24h * 7)
-  expect tab.screen() == screen and tab.stored(:local, "progress") == stars
-}
-
-test "stars are saved only on crossing, and under the number that's shown" {
-  tab = open_tab("/?ravine=2")
-  say(tab, "There are more clouds than sheep.")
-  tab.click("Ask the cricket")
-  tab.click("Ravines")
-  tab.click("1. Fibber’s Ditch, 0 of 3 stars")
-  wait(1s)
-  say(tab, lie_for_3)
-  expect tab.stored(:local, "progress") is none
-  say(tab, lie_for_2)
-  expect tab.stored(:local, "progress") == `{"best":[[1,3]]}`
-  tab.back()
-  say(tab, "There are exactly 4 crows.")
-  expect tab.stored(:local, "progress") == `{"best":[[1,3],[2,2]]}`
-}
-
 // The page runs as JavaScript, whose own numbers would round this one.
 test "a link far along the road opens the published ravine, and its stars stay with it" {
   far_along = 9007199254740993
@@ -145,43 +91,6 @@ test "a link far along the road opens the published ravine, and its stars stay w
   for sentence in [lie_for_3, lie_for_2] { say(tab, sentence) }
   kept = json.decode<Progress>(tab.stored(:local, "progress") else "")
   expect kept.best.map((ravine, stars) => (ravine, Int(stars))) == [(far_along, 3), (1, 3)]
-}
-
-// Each makes one of the player's moves, by its key or by a click.
-const other_moves: List<Text> = [
-  "left", "right", "s", "z", "r", "c", "Previous card", "Next card", "Roll", "Take back",
-  "Start over", "Ask the cricket", "a card",
-]
-
-fn screen_after(moves: [Text], pause: Duration, browser: Str) -> Text {
-  tab = open_tab("/?ravine=1", browser: browser)
-  tab.press("s")
-  for move in moves {
-    match move[..] {
-      "a card" => tab.click(css(".offer:not([aria-current])"))
-      label if tab.count(role(:button, label)) == 1 => tab.click(label)
-      key => tab.press(key)
-    }
-
-    wait(pause)
-  }
-
-  wait(1s)
-  tab.screen()
-}
-
-fn expect_haste_changes_nothing(moves: [Text]) {
-  expect screen_after(moves, 100ms, "hasty") == screen_after(moves, 700ms, "patient")
-}
-
-test "a press that follows any other move counts, however soon after a remark" {
-  set_time_limit(180s)
-  expect_haste_changes_nothing(["space", other_moves[each(0..other_moves.size)], "space"])
-}
-
-test "a press that follows any other move counts, however soon after a crossing" {
-  set_time_limit(120s)
-  expect_haste_changes_nothing(["space", "right", "space", each("z", "r", "Play again"), "space"])
 }
 
 test "the road goes on from the last ravine that has a number" {

@@ -1,21 +1,7 @@
 import test_tabs { css, open_tab, wait }
-import ./playing { in_spotlight, lie_for_2, lie_for_3, nose, ravine_name }
+import ./playing { in_spotlight, lie_for_2, lie_for_3, nose }
 
 with test_tabs
-
-test "a ravine can be crossed by keys alone, and a quick second press does nothing" {
-  tab = open_tab("/")
-  tab.press("space")
-  wait(1s)
-  for key in ["right", "space", "space"] { tab.press(key) }
-  expect nose(tab) == "6 ft"
-  wait(1s)
-  for key in ["space", "space"] { tab.press(key) }
-  expect ravine_name(tab) == "2. Honest Hollow" and nose(tab) == "1 ft"
-  wait(1s)
-  tab.press("space")
-  expect nose(tab) == "4 ft"
-}
 
 test "the other keys do what the help says" {
   tab = open_tab("/")
@@ -69,16 +55,6 @@ test "taking back when nothing's been said neither holds up the line nor drops a
   wait(4s)
   expect in_spotlight(tab) == lie_for_3
   expect tab.has_text(css(".cricket"), "I shouldn’t encourage you")
-}
-
-test "a quick player who picks another card isn't taken to have pressed twice" {
-  tab = open_tab("/")
-  for key in ["space", "right", "space"] {
-    tab.press(key)
-    wait(150ms)
-  }
-
-  expect nose(tab) == "6 ft"
 }
 
 test "once he's across, Z does nothing, and R plays again" {

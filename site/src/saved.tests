@@ -14,6 +14,22 @@ fn pick(tab: BrowserTab, ticket: Str) {
   wait(1s)
 }
 
+test "stars are saved only on crossing, and under the number that's shown" {
+  tab = open_tab("/?ravine=2")
+  say(tab, "There are more clouds than sheep.")
+  tab.click("Ask the cricket")
+  tab.click("Ravines")
+  tab.click("1. Fibber’s Ditch, 0 of 3 stars")
+  wait(1s)
+  say(tab, lie_for_3)
+  expect tab.stored(:local, "progress") is none
+  say(tab, lie_for_2)
+  expect tab.stored(:local, "progress") == `{"best":[[1,3]]}`
+  tab.back()
+  say(tab, "There are exactly 4 crows.")
+  expect tab.stored(:local, "progress") == `{"best":[[1,3],[2,2]]}`
+}
+
 test "a reload keeps an unfinished attempt, but not one that has crossed" {
   tab = open_tab("/?ravine=13")
   say(tab, "There are exactly 3 sheep!")
@@ -118,6 +134,15 @@ test "a tab that has crossed leaves another's attempt alone, and isn't charged f
   one.reload()
   say(one, lie_for_2)
   expect stars_won(one) == 2 and one.stored(:local, "progress") == `{"best":[[1,3]]}`
+}
+
+test "the game can be played though its storage is damaged and full" {
+  tab = open_blank_tab()
+  tab.store(:local, "progress", "sawdust")
+  tab.visit("/")
+  tab.set_storage_full(true)
+  for sentence in [lie_for_3, lie_for_2] { say(tab, sentence) }
+  expect stars_won(tab) == 3
 }
 
 test "when storage fills up, an attempt never comes back without its hint" {

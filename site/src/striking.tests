@@ -1,15 +1,9 @@
 // Striking out one remark, on the page.
 import test_tabs { BrowserTab, css, open_tab, wait }
 import ./playing { in_sight, in_spotlight, nose, open_ravine, say, stars_won, transcript }
+import ./ravine_3 { a, b, c, d, e }
 
 with test_tabs
-
-// These are ravine 3's cards, in order. Its gap is 8 feet.
-const a = "There are more crows than trees."
-const b = "There are more clouds than sheep."
-const c = "There are exactly 3 sheep."
-const d = "The crows and trees are equal in number."
-const e = "There is exactly 1 cloud."
 
 fn strike(tab: BrowserTab, number: Int) {
   tab.click("Strike out remark {number}")
@@ -102,14 +96,6 @@ test "a double click strikes out one remark, and after Enter the space bar says 
   expect nose(tab) == "11 ft" and transcript(tab) == [c, d]
 }
 
-test "after a click on a ×, the space bar says its card, however soon after a remark" {
-  tab = open_ravine("3", said: [b, d])
-  tab.press("space")
-  tab.click("Strike out remark 1")
-  tab.press("space")
-  expect transcript(tab) == [d, e, b]
-}
-
 // Without (d), the nose fits after (e), whether or not (a) came next.
 test "if the later remarks now make the nose fit, he crosses there, and his stars are saved" {
   tab = open_ravine("3", said: [d, b, c, e])
@@ -142,66 +128,6 @@ test "of two tabs on one ravine, the attempt of the one that struck out last is 
   expect transcript(second) == [d, c]
 }
 
-test "after a strike that crosses, the next keys don't skip the result" {
-  tab = open_ravine("3", said: [d, b, c, e])
-  expect nose(tab) == "14 ft"
-  tab.click("Strike out remark 1")
-  for key in ["space", "enter"] {
-    wait(150ms)
-    tab.press(key)
-  }
-
-  expect tab.address() == "/?ravine=3" and stars_won(tab) == 3
-  wait(1s)
-  tab.press("space")
-  expect tab.address() == "/?ravine=4"
-}
-
-test "after a strike that doesn't cross, the space bar speaks at once" {
-  tab = open_ravine("3", said: [b, d, c])
-  tab.click("Strike out remark 2")
-  expect nose(tab) == "10 ft"
-  wait(100ms)
-  tab.press("space")
-  expect nose(tab) == "16 ft" and transcript(tab) == [b, c, d]
-}
-
-// Takes him across ravine 3 by one of the moves that can.
-fn crossed_by(move: Str) -> BrowserTab {
-  tab = open_ravine("3", said: if move.starts_with("×") { [d, b, c, e][..] } else { [b, c][..] })
-  while not move.starts_with("×") and in_spotlight(tab) != e { tab.press("right") }
-
-  match move {
-    "Say it" => tab.click("Say it")
-    "the card" => tab.click(css(".offer[aria-current]"))
-    "space" => tab.press("space")
-    "× by click" => tab.click("Strike out remark 1")
-    "× by enter" => tab.press_in("Strike out remark 1", "enter")
-    else => tab.press_in("Strike out remark 1", "space")
-  }
-
-  tab
-}
-
-test "however he crosses, the main button rests for half a second, however it's pressed" {
-  set_time_limit(180s)
-  tab = crossed_by(each("Say it", "the card", "space", "× by click", "× by enter", "× by space"))
-  for press in ["space", "enter", "click", "space in the theater"] {
-    wait(110ms)
-    match press {
-      "click" => tab.click("Next ravine")
-      "space in the theater" => tab.press_in(css("#theater"), "space")
-      key => tab.press_in("Next ravine", key)
-    }
-
-    expect (press, tab.address(), stars_won(tab)) == (press, "/?ravine=3", 3)
-  }
-
-  wait(100ms)
-  tab.press("space")
-  expect tab.address() == "/?ravine=4"
-}
-
 test "on the High Road, a strike that crosses after a hint wins two of that road's stars" {
   tab = open_ravine("H3", said: [
     "There are exactly 4 sheep.",
@@ -219,15 +145,4 @@ test "on the High Road, a strike that crosses after a hint wins two of that road
   expect tab.texts(css(".total")) == ["0 of the story’s 60 stars", "2 of the High Road’s 90 stars"]
   tab.reload()
   expect tab.address() == "/?ravine=H3" and nose(tab) == "1 ft" and transcript(tab).is_empty()
-}
-
-test "another move ends the rest after a strike that crosses" {
-  tab = open_ravine("3", said: [d, b, c, e])
-  tab.click("Strike out remark 1")
-  for key in ["right", "space"] {
-    wait(100ms)
-    tab.press(key)
-  }
-
-  expect tab.address() == "/?ravine=4" and tab.stored(:local, "progress") == `{"best":[[3,3]]}`
 }

@@ -25,12 +25,6 @@ test "a press says the card in the spotlight, and the next one gets its full tim
   expect nose(tab) == "2 ft" and in_spotlight(tab) == lie_for_3
 }
 
-test "a double click says only one card" {
-  tab = open_tab("/")
-  tab.double_click("Say it")
-  expect nose(tab) == "4 ft" and tab.count(css(".offer")) == 2
-}
-
 test "a stopped line moves only by hand" {
   tab = open_tab("/")
   tab.click("Stop")

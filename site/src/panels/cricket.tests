@@ -1,5 +1,6 @@
 import test_tabs { BrowserTab, css, open_tab, wait }
-import ../playing { in_spotlight, lie_for_2, lie_for_3, say, truth_for_1 }
+import ../playing { in_spotlight, lie_for_2, lie_for_3, open_ravine, say, truth_for_1 }
+import ../ravine_3 { a, b, c, d, e }
 
 with test_tabs
 
@@ -63,13 +64,9 @@ test "Roll leaves his card behind but keeps his hint, and asking again holds the
 
 test "a hint to take remarks back doesn't hold the line" {
   hint = "There’s no way across from here. Take back 2 remarks."
-  tab = open_tab("/?ravine=3")
-  tab.click("Stop")
-  say(tab, "There are more clouds than sheep.")
-  say(tab, "The crows and trees are equal in number.")
-  say(tab, "There are exactly 3 sheep.")
+  tab = open_ravine("3", said: [b, d, c])
   for button in ["Roll", "Ask the cricket"] { tab.click(button) }
-  expect heard(tab) == hint and in_spotlight(tab) == "There is exactly 1 cloud."
+  expect heard(tab) == hint and in_spotlight(tab) == e
   wait(4s)
-  expect heard(tab) == hint and in_spotlight(tab) == "There are more crows than trees."
+  expect heard(tab) == hint and in_spotlight(tab) == a
 }

@@ -1,5 +1,5 @@
 import test_tabs { BrowserTab, css, open_blank_tab, open_tab, wait }
-import ../playing { awards, cross, lie_for_2, lie_for_3, nose, ravine_name, say, stars_won }
+import ../playing { awards, cross, lie_for_2, lie_for_3, nose, say }
 import ../ravine_id { RavineId }
 import ../road
 
@@ -26,23 +26,6 @@ test "the long way round costs a star" {
   expect tab.is_visible("It can be done in 2") and tab.is_visible("Across, on 2 lies and 1 truth!")
   tab.click("Ravines")
   expect tab.is_visible("5. Boaster’s Gap, 2 of 3 stars")
-}
-
-test "the next visit opens at the first ravine that's still to be crossed" {
-  tab = open_tab("/")
-  for sentence in [lie_for_3, lie_for_2] { say(tab, sentence) }
-  expect ravine_name(tab) == "1. Fibber’s Ditch"
-  tab.visit("/")
-  expect ravine_name(tab) == "2. Honest Hollow"
-}
-
-test "the game can be played though its storage is damaged and full" {
-  tab = open_blank_tab()
-  tab.store(:local, "progress", "sawdust")
-  tab.visit("/")
-  tab.set_storage_full(true)
-  for sentence in [lie_for_3, lie_for_2] { say(tab, sentence) }
-  expect stars_won(tab) == 3
 }
 
 fn visit_and_cross(tab: BrowserTab, id: RavineId) {
