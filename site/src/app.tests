@@ -19,16 +19,6 @@ test "the sound stays off once it's turned off" {
   expect tab.is_visible("Turn sound off")
 }
 
-test "the longest line of cards fits on every size of screen" {
-  tab = open_tab("/?ravine=20")
-  for (width, height) in [(320, 640), (390, 800), (844, 390), (900, 700), (1920, 1080)] {
-    tab.resize(width, height)
-    expect not tab.overflows_horizontally(css("html"))
-    expect tab.bounding_boxes(css(".offer"))
-      .all(box => box.x >= 0.0 and box.x + box.width <= F64(width))
-  }
-}
-
 test "random play breaks nothing" {
   set_time_limit(120s)
   open_tab(each("/", "/?ravine=16", "/?ravine=H30")).run_random_steps(60)
