@@ -6,9 +6,7 @@ Page tests always load the page afresh, so they can't try this.
 import sys
 
 sys.dont_write_bytecode = True
-from chromium import open_tab
-
-CLICK = "selector => document.querySelector(selector).click()"
+from helpers.chromium import open_tab
 
 
 def shows(selector, text):
@@ -17,12 +15,12 @@ def shows(selector, text):
 
 with open_tab() as tab:
     tab.visit("/?ravine=1")
-    tab.run(CLICK, ".stop")
+    tab.click(".stop")
 
     # The same ravine is opened by another link, where he says one lie and is given a hint.
     tab.visit("/")
-    tab.run(CLICK, ".say")
-    tab.run(CLICK, ".cricket button")
+    tab.click(".say")
+    tab.click(".cricket button")
     tab.wait_for(shows(".cricket p", "There are no sheep."))
 
     # Only a revived page still has the mark that `visit` put on it.
@@ -31,6 +29,6 @@ with open_tab() as tab:
     tab.wait_for(shows(".tag", "4 ft"))
     tab.wait_for(shows(".offer[aria-current]", "There are exactly 3 trees."))
     tab.wait_for(shows(".cricket p", "Every lie makes your nose longer"))
-    tab.run(CLICK, ".offer:not([aria-current])")
-    tab.run(CLICK, ".say")
+    tab.click(".offer:not([aria-current])")
+    tab.click(".say")
     tab.wait_for(shows(".awards", "The cricket helped"))

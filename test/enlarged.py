@@ -6,8 +6,8 @@ Page tests can't change that setting.
 import sys
 
 sys.dont_write_bytecode = True
-from chromium import open_tab
-from reading import RAVINES, faults_now, faults_on_arrival, faults_on_the_way, report
+from helpers.card_faults import RAVINES, faults_now, faults_on_arrival, faults_on_the_way, report
+from helpers.chromium import open_tab
 
 LARGE_SCREENS = [(1280, 800), (1920, 950)]
 SCREENS = [(375, 667), (844, 390), (900, 700), (960, 600), (1024, 600), *LARGE_SCREENS]
@@ -35,6 +35,7 @@ with open_tab() as tab:
             faults += faults_in_growth(tab, ravine, screen)
 
     # Every ravine is tried at the largest size, and the smaller ones are dealt out among them.
+    tab.reduce_motion()
     for turn, ravine in enumerate(RAVINES):
         tab.set_font_size(24)
         faults += faults_on_arrival(tab, ravine, SCREENS)

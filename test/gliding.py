@@ -8,7 +8,8 @@ import itertools
 import sys
 
 sys.dont_write_bytecode = True
-from chromium import open_tab
+from helpers.chromium import open_tab
+from helpers.expecting import expect
 
 # Timers and animations go on only in `pass`, which takes ten milliseconds at a time.
 CLOCK = """{
@@ -102,11 +103,6 @@ def transcript(tab):
       .map(part => part.textContent)""")
 
 
-def expect(what, seen, expected):
-    if seen != expected:
-        sys.exit(f"{what}: found {seen}, and expected {expected}")
-
-
 def spotlight_place(tab):
     """The cards have to be at rest."""
     return tab.run(f"() => ({PLACE})(document.querySelector('.offer[aria-current]'))")
@@ -160,9 +156,9 @@ def check_dialog(tab):
     place = spotlight_place(tab)
     tab.run(UNTIL_THE_CARDS_MOVE)
     wait(tab, 100)
-    tab.run("""() => document.querySelector('[aria-label="How to play"]').click()""")
+    tab.click('[aria-label="How to play"]')
     wait(tab, 5000)
-    tab.run("""() => document.querySelector('[aria-label="Close"]').click()""")
+    tab.click('[aria-label="Close"]')
     wait(tab, 0)
     sights = tab.run(WATCH, 4010, place)
     expect("as the dialog closes, the card at rest",
@@ -208,8 +204,7 @@ with open_tab() as tab:
 
     check_dialog(tab)
 
-    tab.call("Emulation.setEmulatedMedia",
-             features=[{"name": "prefers-reduced-motion", "value": "reduce"}])
+    tab.reduce_motion()
     begin(tab)
     sights = check_rolling(tab, "with reduced motion", leeway=0)
     expect("with reduced motion, the lit card's distances from the spotlight",

@@ -7,14 +7,15 @@ import random
 import sys
 
 sys.dont_write_bytecode = True
-from chromium import open_tab
-from reading import RAVINES, faults_on_arrival, faults_on_the_way, report
+from helpers.card_faults import RAVINES, faults_on_arrival, faults_on_the_way, report
+from helpers.chromium import open_tab
 
 # These are the smallest windows, and those on either side of a change of layout.
 EDGES = [(280, 280), (281, 280), (280, 900), (479, 280), (480, 280), (480, 479), (501, 500),
          (899, 501), (900, 500), (900, 501), (2560, 280)]
 
 with open_tab() as tab:
+    tab.reduce_motion()
     draw = random.Random(1)
     faults = []
     for ravine in RAVINES:

@@ -8,7 +8,8 @@ import re
 import sys
 
 sys.dont_write_bytecode = True
-from chromium import open_tab
+from helpers.chromium import open_tab
+from helpers.expecting import expect
 
 KINDS = ["crow", "tree", "sheep", "cloud"]
 PLAIN_CHANGE = 32  # In red, green or blue, out of 255.
@@ -71,11 +72,6 @@ def count_judged(tab):
     return {kind: int(re.search(rf"(\d+) {kind}", label)[1]) for kind in KINDS}
 
 
-def expect(what, seen, expected):
-    if seen != expected:
-        sys.exit(f"{what} shows {seen}, and should show {expected}")
-
-
 with open_tab() as tab:
     first = {"crow": 2, "tree": 3, "sheep": 1, "cloud": 2}
     expect("ravine 1", count_seen(tab, 1), first)
@@ -88,7 +84,7 @@ with open_tab() as tab:
     before_song = {"crow": 1, "tree": 3, "sheep": 4, "cloud": 2}
     expect("ravine H3", count_seen(tab, "H3"), before_song)
     tab.visit("/?ravine=H3")
-    tab.run("() => document.querySelector('.say').click()")
+    tab.click(".say")
     tab.wait_for("document.querySelector('.bubble.song')")
     expect("after a song, ravine H3", count_seen_now(tab), {**before_song, "sheep": 5})
 

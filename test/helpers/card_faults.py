@@ -1,4 +1,7 @@
-"""Looks for cards that can't be read, in ways that a page test can't."""
+"""Looks for cards that can't be read, in ways that a page test can't.
+
+The cards are measured as soon as they're moved, so call `tab.reduce_motion()` first.
+"""
 import sys
 
 # The open road's ravines are made of the same sentences as the story's.
@@ -46,10 +49,6 @@ FAULTS = """async () => {
 }"""
 
 
-def click(tab, selector):
-    tab.run("selector => document.querySelector(selector).click()", selector)
-
-
 def faults_now(tab, where, windows):
     for width, height in windows:
         tab.resize(width, height)
@@ -58,11 +57,9 @@ def faults_now(tab, where, windows):
 
 
 def faults_on_arrival(tab, ravine, windows):
-    tab.call("Emulation.setEmulatedMedia",
-             features=[{"name": "prefers-reduced-motion", "value": "reduce"}])
     tab.visit(f"/?ravine={ravine}")
     tab.wait_for("document.querySelector('.offer')")
-    click(tab, ".stop")
+    tab.click(".stop")
     yield from faults_now(tab, f"ravine {ravine}", windows)
 
 
@@ -77,15 +74,15 @@ def faults_on_the_way(tab, ravine, windows):
     yield from faults_on_arrival(tab, ravine, windows)
     at_first = list(line_heights(tab, windows))
     while not tab.run("() => Boolean(document.querySelector('.curtain-call'))"):
-        click(tab, ".cricket button")
-        click(tab, ".say")
+        tab.click(".cricket button")
+        tab.click(".say")
     yield from faults_now(tab, f"ravine {ravine}, once crossed,", windows)
 
     # He plays again. Stop is pressed between remarks, so that they aren't taken for a double press.
-    click(tab, ".choices button:last-child")
+    tab.click(".choices button:last-child")
     while tab.run("() => document.querySelectorAll('.offer').length") > 1:
-        click(tab, ".stop")
-        click(tab, ".say")
+        tab.click(".stop")
+        tab.click(".say")
     yield from faults_now(tab, f"ravine {ravine}, with one card left,", windows)
     if list(line_heights(tab, windows)) != at_first:
         yield f"ravine {ravine}: saying cards changes the line's height, which moves the buttons"

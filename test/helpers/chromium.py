@@ -60,6 +60,9 @@ class Tab:
             time.sleep(0.05)
         sys.exit(f"never came true: {condition}")
 
+    def click(self, selector):
+        self.run("selector => document.querySelector(selector).click()", selector)
+
     def resize(self, width, height):
         self.call("Emulation.setDeviceMetricsOverride",
                   width=width, height=height, deviceScaleFactor=1, mobile=False)
@@ -68,6 +71,11 @@ class Tab:
         """Does what the font size in the browser's settings does."""
         self.call("Page.setFontSizes", fontSizes={"standard": pixels})
         self.wait_for(f"getComputedStyle(document.documentElement).fontSize == '{pixels}px'")
+
+    def reduce_motion(self):
+        """Does what the device's setting does, for as long as the tab is open."""
+        self.call("Emulation.setEmulatedMedia",
+                  features=[{"name": "prefers-reduced-motion", "value": "reduce"}])
 
     def visit(self, address):
         self.run("() => { window.hasBeenLeft = true }")
