@@ -1,6 +1,9 @@
 import json
 import test_tabs { BrowserTab, css, open_tab, wait }
-import ./playing { cross, in_sight, lie_for_2, lie_for_3, nose, ravine_name, say, verdicts }
+import ./playing {
+  cross, in_sight, in_spotlight, lie_for_2, lie_for_3, nose, ravine_name, say, stars_won,
+  truth_for_1, verdicts,
+}
 import ./story
 import ./progress { Progress }
 import ./road
@@ -22,6 +25,19 @@ test "an exact nose takes him across, and on to the next ravine" {
   expect measures(tab) == "Gap 5 ft, Nose 1 ft, Short by 4 ft"
   tab.back()
   expect ravine_name(tab) == "1. Fibber’s Ditch" and nose(tab) == "1 ft"
+}
+
+test "README.md's example crosses ravine 1, however long it takes to press Stop" {
+  tab = open_tab("/")
+  wait(each(0s, 4s, 8s))
+  tab.click("Stop")
+  if in_spotlight(tab) != lie_for_3 { tab.click(css(".offer", showing: lie_for_3)) }
+  tab.click("Say it")
+  expect nose(tab) == "4 ft" and in_spotlight(tab) == truth_for_1
+  tab.press("right")
+  expect in_spotlight(tab) == lie_for_2
+  tab.click("Say it")
+  expect nose(tab) == "6 ft" and stars_won(tab) == 3
 }
 
 test "a nose that's too long is no bridge until a truth trims it" {
