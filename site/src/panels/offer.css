@@ -1,27 +1,28 @@
 /* How a card looks. Where it hangs is in clothesline.css. Any rule that sizes an .offer has to size
    a .room too. */
 
-/* The size of the words, in every layout. A joined card has twice as many, so they're smaller. */
-.offer, .room { font-size: var(--type); }
-.joined { font-size: var(--joined-type, var(--type)); }
+/* The size of the words is set here alone, a layout at a time. A joined card has twice as many, so
+   they're smaller. These aren't variables, which each frame of a glide would work out again. */
 
 /* On the level line, the window's width holds them back. 0.5rem - 8px is nothing with the usual
    font of 16 pixels, and keeps them growing with a larger one. */
-.offer, .room { --type: min(1.0625rem, 1.6vw + 0.5rem - 8px); }
+.offer, .room { font-size: min(1.0625rem, 1.6vw + 0.5rem - 8px); }
 
 @media (min-width: 900px) and (min-height: 501px) {
-  .joined { --joined-type: min(1rem, 0.4rem + 0.8vw); }
+  .joined { font-size: min(1rem, 0.4rem + 0.8vw); }
 }
 
 /* On the upright line, a card has the window's whole width. */
 @media (max-width: 899px), (max-height: 500px) {
-  .offer, .room { --type: min(1rem, 4vw); --joined-type: min(0.875rem, 3.75vw); }
+  .offer, .room { font-size: min(1rem, 4vw); }
+  .joined { font-size: min(0.875rem, 3.75vw); }
 }
 
 /* Beside the stage, it has only half. 2.82vw is 16 pixels at 568 wide, which is a small phone on
    its side, so with the usual font a plain card's words shrink only in a narrower window. */
 @media (min-width: 30rem) and (max-height: 500px) and (orientation: landscape) {
-  .offer, .room { --type: min(1rem, 2.82vw); --joined-type: clamp(10px, 2vw, 0.875rem); }
+  .offer, .room { font-size: min(1rem, 2.82vw); }
+  .joined { font-size: clamp(10px, 2vw, 0.875rem); }
 }
 
 /* The paper, the length and the fuse, on either line. */
